@@ -1,4 +1,5 @@
 // Values that the tests of several modules share.
+import ./remark { Remark }
 import ./stay { Bunk, Stay, Train }
 
 pub const small_train = Train { compartments: 2, tiers: 2, legs: 4, passengers: 4 }
@@ -18,4 +19,19 @@ pub fn upper(compartment: Int, from: Int, to: Int) -> Stay {
 //   1 lower    3 3 3 3
 pub fn small_journey() -> List<Stay> {
   [lower(0, 1, 3), upper(0, 0, 2), upper(0, 2, 4), lower(1, 0, 4)]
+}
+
+// These settle the small journey.
+pub fn small_remarks() -> List<Remark> {
+  [
+    Remark { speaker: 0, memory: :counted(:overhead, 2) },
+    Remark { speaker: 0, memory: :named(:outlasted, 3) },
+    Remark { speaker: 1, memory: :named(:boarded_with, 3) },
+    Remark { speaker: 1, memory: :own(:rode(2)) },
+    Remark { speaker: 2, memory: :named(:warmed_bunk, 1) },
+    Remark { speaker: 2, memory: :own(:left_at(4)) },
+    Remark { speaker: 3, memory: :own(:rode(4)) },
+    Remark { speaker: 3, memory: :own(:in_compartment(1)) },
+    Remark { speaker: 3, memory: :named(:neighbor, 0) },
+  ]
 }

@@ -1,0 +1,125 @@
+// Reasoning that a person could follow. Each step takes one remark, and crosses options out for one
+// passenger. It never guesses, so whatever it settles is the only answer.
+import ./options { Notes, Options, admit, could_be_true }
+import ./remark { Remark }
+import ./stay { Passenger, Stay, Train, clash }
+
+// Whether no bunk holds two of these stays at once, and every remark is true of them.
+pub spec fn agree(remarks: [Remark], stays: [Stay]) -> Bool {
+  (every i, a in stays {
+    every j, b in stays { i == j or not clash(a, b) }
+  }) and every remark in remarks { remark.is_true_of(stays) }
+}
+
+// `remark` is a position in the puzzle's remarks. Without one, the step uses only the rule that a
+// bunk holds one person at a time.
+pub data Step { passenger: Passenger, remark: Size? }
+
+pub fn blank_notes(train: Train) -> Notes {
+  claim every stays: List<Stay> {
+    if train.is_journey(stays) { admit(result, stays) }
+  }
+
+  List.filled(train.passengers, Options.anywhere_on(train))
+}
+
+// Whether someone other than this passenger is sure to be in the way of the stay.
+pub fn is_taken(stay: Stay, passenger: Passenger, notes: [Options]) -> Bool {
+  claim result == any other, options in notes { other != passenger and options.blocks(stay) }
+
+  for other, options in notes {
+    if other != passenger and options.blocks(stay) { return true }
+  }
+
+  false
+}
+
+// Tries each of the passenger's stays in turn, and keeps the options of those that could be right.
+// Returns whether anything was crossed out.
+pub fn Step.apply(self, remarks: [Remark], edit notes: Notes) -> Bool {
+  claim every stays: List<Stay> {
+    if agree(remarks, stays) and admit(old notes, stays) { admit(notes, stays) }
+  }
+
+  before = notes[@passenger]
+  var kept = Options { bunks: [], boardings: [], leavings: [] }
+  for stay in before.stays() {
+    if kept.allows(stay) or is_taken(stay, @passenger, notes) { continue }
+    notes[@passenger] = Options.only(stay)
+    if @remark is some(index) and not could_be_true(remarks[index], notes) { continue }
+    kept.add(stay)
+  }
+
+  has_narrowed = option_count(kept) < option_count(before)
+  notes[@passenger] = kept
+  has_narrowed
+}
+
+fn option_count(options: Options) -> Int {
+  options.bunks.size + options.boardings.size + options.leavings.size
+}
+
+// Every step that these remarks offer, with those that a person would notice first at the front.
+pub fn all_steps(remarks: [Remark], passengers: Size) -> List<Step> {
+  var steps = List.filled_by(passengers, passenger => Step { passenger, remark: none })
+  for index, remark in remarks {
+    for passenger in 0..passengers {
+      if remark.mentions(passenger) or remark.memory is :counted(_, _) {
+        steps.push(Step { passenger, remark: index })
+      }
+    }
+  }
+
+  steps.sorted_by(step => step.subtlety(remarks))
+}
+
+fn Step.subtlety(self, remarks: [Remark]) -> Int {
+  remark = remarks[@remark else return 1]
+  match remark.memory {
+    :own(_) => 0
+    :named(_, _) => 2
+    :counted(_, _) => if remark.speaker == @passenger { 3 } else { 4 }
+  }
+}
+
+// A count says something about everyone else too, but that's only fair to ask of a person once the
+// speaker's bunk is known.
+pub fn Step.is_worth_trying(self, remarks: [Remark], notes: [Options]) -> Bool {
+  if notes[@passenger].settled() is not none { return false }
+  remark = remarks[@remark else return true]
+  remark.mentions(@passenger) or notes[remark.speaker].bunks.size == 1
+}
+
+// Takes steps until none of them crosses anything out.
+pub fn deduce(remarks: [Remark], edit notes: Notes) {
+  claim every stays: List<Stay> {
+    if agree(remarks, stays) and admit(old notes, stays) { admit(notes, stays) }
+  }
+
+  steps = all_steps(remarks, notes.size)
+  var is_moving = true
+  while is_moving {
+    is_moving = false
+    for step in steps {
+      if step.is_worth_trying(remarks, notes) and step.apply(remarks, edit notes) {
+        is_moving = true
+      }
+    }
+  }
+}
+
+// Whether reasoning from the remarks alone leaves everyone with just their stay in `journey`.
+pub fn settles(train: Train, remarks: [Remark], journey: [Stay]) -> Bool {
+  claim every stays: List<Stay> {
+    if result and train.is_journey(stays) and agree(remarks, stays) { stays == journey }
+  }
+
+  var notes = blank_notes(train)
+  deduce(remarks, edit notes)
+  if notes.size != journey.size { return false }
+  for passenger, stay in journey {
+    if notes[passenger].settled() != stay { return false }
+  }
+
+  true
+}

@@ -1,0 +1,151 @@
+// What is still possible for each passenger, kept as a person would pencil it in: a few bunks, a
+// few stations to board at and a few to leave at.
+import ./remark { Link, Remark }
+import ./stay { Bunk, Passenger, Station, Stay, Train, clash }
+
+pub data Options { bunks: List<Bunk>, boardings: List<Station>, leavings: List<Station> }
+
+// Everyone's options, by passenger.
+pub type Notes = List<Options>
+
+const every_station: List<Station> = [0, 1, 2, 3, 4, 5, 6, 7]
+
+pub fn Options.allows(self, stay: Stay) -> Bool {
+  @bunks.has(stay.bunk) and @boardings.has(stay.from) and @leavings.has(stay.to)
+}
+
+// Whether the notes leave this whole journey possible.
+pub spec fn admit(notes: [Options], stays: [Stay]) -> Bool {
+  notes.size == stays.size and every i, stay in stays { notes[i].allows(stay) }
+}
+
+pub fn Options.anywhere_on(train: Train) -> Options {
+  claim every stay: Stay { result.allows(stay) == train.fits(stay) }
+
+  Options {
+    bunks: train.bunks(),
+    boardings: every_station.filter(station => station < train.legs),
+    leavings: every_station.filter(station => 0 < station <= train.legs),
+  }
+}
+
+pub fn Options.only(stay: Stay) -> Options {
+  claim every other: Stay { result.allows(other) == (other == stay) }
+
+  Options { bunks: [stay.bunk], boardings: [stay.from], leavings: [stay.to] }
+}
+
+// The stay that's left, if only one is.
+pub fn Options.settled(self) -> Stay? {
+  claim if result is some(stay) {
+    every other: Stay { @allows(other) == (other == stay) }
+  }
+
+  [bunk] = @bunks else return none
+  [from] = @boardings else return none
+  [to] = @leavings else return none
+  if from < to { Stay { bunk, from, to } } else { none }
+}
+
+pub fn Options.stays(self) -> List<Stay> {
+  claim every stay: Stay {
+    if @allows(stay) { result.has(stay) }
+  }
+
+  var stays = List<Stay>()
+  for bunk in @bunks {
+    for from in @boardings {
+      for to in @leavings {
+        if from < to { stays.push(Stay { bunk, from, to }) }
+      }
+    }
+  }
+
+  stays
+}
+
+pub fn Options.add(edit self, stay: Stay) {
+  claim @allows(stay)
+  claim every other: Stay {
+    if (old self).allows(other) { @allows(other) }
+  }
+
+  if not @bunks.has(stay.bunk) { @bunks.push(stay.bunk) }
+  if not @boardings.has(stay.from) { @boardings.push(stay.from) }
+  if not @leavings.has(stay.to) { @leavings.push(stay.to) }
+}
+
+// Whether some choice of bunks gives the link's place this answer.
+fn place_can_be(answer: Bool, link: Link, mine: Options, theirs: Options) -> Bool {
+  mine.bunks.any(my_bunk => theirs.bunks.any(bunk => link.place.holds(my_bunk, bunk) == answer))
+}
+
+// Whether some choice of stations gives the link's timing this answer.
+fn timing_can_be(answer: Bool, link: Link, mine: Options, theirs: Options) -> Bool {
+  mine.has_run((my_from, my_to) => {
+    theirs.has_run((from, to) => link.timing.holds(my_from, my_to, from, to) == answer)
+  })
+}
+
+fn Options.has_run(self, is_wanted: fn(Station, Station) -> Bool) -> Bool {
+  @boardings.any(from => @leavings.any(to => from < to and is_wanted(from, to)))
+}
+
+fn may_link(link: Link, mine: Options, theirs: Options) -> Bool {
+  claim every a: Stay, b: Stay {
+    if mine.allows(a) and theirs.allows(b) and link.holds(a, b) { result }
+  }
+
+  place_can_be(true, link, mine, theirs) and timing_can_be(true, link, mine, theirs)
+}
+
+fn must_link(link: Link, mine: Options, theirs: Options) -> Bool {
+  claim every a: Stay, b: Stay {
+    if mine.allows(a) and theirs.allows(b) and result { link.holds(a, b) }
+  }
+
+  not place_can_be(false, link, mine, theirs) and not timing_can_be(false, link, mine, theirs)
+}
+
+// Whether the count lies between the people who must have the link and the people who may.
+fn may_count(link: Link, people: Size, speaker: Passenger, notes: [Options]) -> Bool {
+  require speaker < notes.size
+  claim every stays: List<Stay> {
+    if admit(notes, stays) and link.count(stays[speaker], stays) == people { result }
+  }
+
+  var fewest = 0, most = 0
+  for other, theirs in notes {
+    if other != speaker and may_link(link, notes[speaker], theirs) {
+      most += 1
+      if must_link(link, notes[speaker], theirs) { fewest += 1 }
+    }
+  }
+
+  fewest <= people <= most
+}
+
+// This is false only if the remark is false of every journey that the notes leave possible.
+pub fn could_be_true(remark: Remark, notes: [Options]) -> Bool {
+  claim every stays: List<Stay> {
+    if admit(notes, stays) and remark.is_true_of(stays) { result }
+  }
+
+  mine = notes.get(remark.speaker) else return false
+  match remark.memory {
+    :own(detail) => mine.stays().any(stay => detail.holds(stay))
+    :named(link, other) => other < notes.size and may_link(link, mine, notes[other])
+    :counted(link, people) => may_count(link, people, remark.speaker, notes)
+  }
+}
+
+// Whether every one of these options needs the stay's bunk on one of the stay's legs.
+pub fn Options.blocks(self, stay: Stay) -> Bool {
+  claim every other: Stay {
+    if result and @allows(other) { clash(stay, other) }
+  }
+
+  @bunks.all(bunk => bunk == stay.bunk)
+    and @boardings.all(from => from < stay.to)
+    and @leavings.all(to => stay.from < to)
+}
