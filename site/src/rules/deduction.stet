@@ -90,21 +90,24 @@ pub fn Step.is_worth_trying(self, remarks: [Remark], notes: [Options]) -> Bool {
   remark.mentions(@passenger) or notes[remark.speaker].bunks.size == 1
 }
 
-// Takes steps until none of them crosses anything out.
-pub fn deduce(remarks: [Remark], edit notes: Notes) {
+// Takes steps until none of them crosses anything out. Returns whether any did.
+pub fn deduce(remarks: [Remark], edit notes: Notes) -> ignorable Bool {
   claim every stays: List<Stay> {
     if agree(remarks, stays) and admit(old notes, stays) { admit(notes, stays) }
   }
 
   steps = all_steps(remarks, notes.size)
-  var is_moving = true
-  while is_moving {
-    is_moving = false
+  var has_narrowed = false
+  loop {
+    var is_stuck = true
     for step in steps {
       if step.is_worth_trying(remarks, notes) and step.apply(remarks, edit notes) {
-        is_moving = true
+        is_stuck = false
       }
     }
+
+    if is_stuck { return has_narrowed }
+    has_narrowed = true
   }
 }
 
