@@ -1,4 +1,6 @@
 // Values that the tests of several modules share.
+import ./board { Board }
+import ./puzzle { Puzzle }
 import ./remark { Remark }
 import ./stay { Bunk, Stay, Train }
 
@@ -34,4 +36,15 @@ pub fn small_remarks() -> List<Remark> {
     Remark { speaker: 3, memory: :own(:in_compartment(1)) },
     Remark { speaker: 3, memory: :named(:neighbor, 0) },
   ]
+}
+
+pub fn small_puzzle() -> Puzzle {
+  Puzzle.checked(small_train, small_remarks(), small_journey()) else panic("it isn't a puzzle")
+}
+
+// A board on the small train, with these stays drawn for its first passengers.
+pub fn board_with(stays: [Stay]) -> Board {
+  var board = Board(small_train)
+  for passenger, stay in stays { board.draw(passenger, stay) }
+  board
 }
