@@ -24,7 +24,7 @@ pub fn blank_notes(train: Train) -> Notes {
 }
 
 // Whether someone other than this passenger is sure to be in the way of the stay.
-pub fn is_taken(stay: Stay, passenger: Passenger, notes: [Options]) -> Bool {
+fn is_taken(stay: Stay, passenger: Passenger, notes: [Options]) -> Bool {
   claim result == any other, options in notes { other != passenger and options.blocks(stay) }
 
   for other, options in notes {
@@ -34,29 +34,37 @@ pub fn is_taken(stay: Stay, passenger: Passenger, notes: [Options]) -> Bool {
   false
 }
 
-// Tries each of the passenger's stays in turn, and keeps the options of those that could be right.
+// Supposes each of these stays for the passenger in turn, and keeps those that the remark allows.
+pub fn Step.survivors(self, remarks: [Remark], candidates: [Stay], take notes: Notes) -> Options {
+  require @passenger < notes.size
+  claim every stays: List<Stay> {
+    if agree(remarks, stays) and admit(old notes, stays) and candidates.has(stays[@passenger]) {
+      result.allows(stays[@passenger])
+    }
+  }
+
+  var kept = Options { bunks: [], boardings: [], leavings: [] }
+  for stay in candidates {
+    if kept.allows(stay) { continue }
+    notes[@passenger] = Options.only(stay)
+    if @remark is some(index) and not could_be_true(remarks[index], notes) { continue }
+    kept.add(stay)
+  }
+
+  kept
+}
+
 // Returns whether anything was crossed out.
 pub fn Step.apply(self, remarks: [Remark], edit notes: Notes) -> Bool {
   claim every stays: List<Stay> {
     if agree(remarks, stays) and admit(old notes, stays) { admit(notes, stays) }
   }
 
-  before = notes[@passenger]
-  var kept = Options { bunks: [], boardings: [], leavings: [] }
-  for stay in before.stays() {
-    if kept.allows(stay) or is_taken(stay, @passenger, notes) { continue }
-    notes[@passenger] = Options.only(stay)
-    if @remark is some(index) and not could_be_true(remarks[index], notes) { continue }
-    kept.add(stay)
-  }
-
-  has_narrowed = option_count(kept) < option_count(before)
+  free = notes[@passenger].stays().filter(stay => not is_taken(stay, @passenger, notes))
+  kept = @survivors(remarks, free, notes)
+  has_narrowed = kept.count() < notes[@passenger].count()
   notes[@passenger] = kept
   has_narrowed
-}
-
-fn option_count(options: Options) -> Int {
-  options.bunks.size + options.boardings.size + options.leavings.size
 }
 
 // Every step that these remarks offer, with those that a person would notice first at the front.

@@ -14,6 +14,8 @@ pub fn Options.allows(self, stay: Stay) -> Bool {
   @bunks.has(stay.bunk) and @boardings.has(stay.from) and @leavings.has(stay.to)
 }
 
+pub fn Options.count(self) -> Int { @bunks.size + @boardings.size + @leavings.size }
+
 // Whether the notes leave this whole journey possible.
 pub spec fn admit(notes: [Options], stays: [Stay]) -> Bool {
   notes.size == stays.size and every i, stay in stays { notes[i].allows(stay) }
