@@ -1,0 +1,26 @@
+.page { max-width: 92rem; margin: 0 auto; padding: 0 1.5rem 1.5rem; background: none }
+
+header { display: flex; flex-wrap: wrap; align-items: center; justify-content: space-between; gap: 0.5rem 1rem; padding: 0.8rem 0 }
+h1 { margin: 0; color: var(--paper); font-size: 1.75rem; line-height: 1.1 }
+hgroup p { margin: 0; color: var(--moonlight); font: italic 1rem/1.3 var(--font-heading) }
+
+main { display: grid; grid-template-columns: minmax(0, 7fr) minmax(0, 5fr); align-items: start; gap: 1.4rem }
+.desk, .evidence { display: grid; grid-template-columns: minmax(0, 1fr); gap: 0.7rem }
+.berth-list { padding: 0.7rem 0.9rem }
+
+/* The grid stays in sight while the remarks scroll, wherever there's height enough for that. */
+@media (min-height: 44rem) {
+  .desk { position: sticky; top: 0.7rem }
+}
+
+@media (max-width: 56rem) {
+  .page { padding: 0 0.6rem 1.5rem }
+  h1 { font-size: 1.45rem }
+  main { grid-template-columns: minmax(0, 1fr); gap: 0.7rem }
+  .desk { display: contents }
+  .berth-list { padding: 0.5rem }
+}
+
+@media (max-width: 56rem) and (min-height: 40rem) {
+  .berth-list { position: sticky; top: 0; z-index: 2; box-shadow: 0 6px 14px #0b1026cc }
+}
