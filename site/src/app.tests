@@ -4,8 +4,8 @@ with test_tabs
 
 test "the first crossing has its stations, its bunks and its passengers" {
   tab = open_tab("/")
-  expect tab.texts(css(".stations li")) == ["Ansk", "Belva", "Calix", "Dovra", "Esker"]
+  expect tab.texts(css(".stations li")) == ["Ansk", "Brume", "Cray", "Dunlo", "Ember"]
   expect tab.texts(css(".compartment span")) == ["upper", "lower", "upper", "lower"]
   expect tab.count(css(".cell")) == 16
-  expect tab.texts(css(".passenger strong")) == ["Florist", "Librarian", "Magician", "Nurse"]
+  expect tab.texts(css(".passenger strong")) == ["Detective", "Magician", "Nurse", "Violinist"]
 }

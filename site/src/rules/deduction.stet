@@ -4,11 +4,14 @@ import ./options { Notes, Options, admit, could_be_true }
 import ./remark { Remark }
 import ./stay { Passenger, Stay, Train, clash }
 
-// Whether no bunk holds two of these stays at once, and every remark is true of them.
-pub spec fn agree(remarks: [Remark], stays: [Stay]) -> Bool {
-  (every i, a in stays {
+pub spec fn never_clash(stays: [Stay]) -> Bool {
+  every i, a in stays {
     every j, b in stays { i == j or not clash(a, b) }
-  }) and every remark in remarks { remark.is_true_of(stays) }
+  }
+}
+
+pub spec fn agree(remarks: [Remark], stays: [Stay]) -> Bool {
+  never_clash(stays) and every remark in remarks { remark.is_true_of(stays) }
 }
 
 // `remark` is a position in the puzzle's remarks. Without one, the step uses only the rule that a
@@ -23,15 +26,21 @@ pub fn blank_notes(train: Train) -> Notes {
   List.filled(train.passengers, Options.anywhere_on(train))
 }
 
-// Whether someone other than this passenger is sure to be in the way of the stay.
-fn is_taken(stay: Stay, passenger: Passenger, notes: [Options]) -> Bool {
-  claim result == any other, options in notes { other != passenger and options.blocks(stay) }
-
-  for other, options in notes {
-    if other != passenger and options.blocks(stay) { return true }
+// The passenger's possible stays, without those that someone else is sure to be in the way of.
+fn free_stays(passenger: Passenger, notes: [Options]) -> List<Stay> {
+  require passenger < notes.size
+  claim every stays: List<Stay> {
+    if never_clash(stays) and admit(notes, stays) { result.has(stays[passenger]) }
   }
 
-  false
+  var free = notes[passenger].stays()
+  for other, theirs in notes {
+    if other != passenger and theirs.bunks.size == 1 {
+      free.retain(stay => not theirs.blocks(stay))
+    }
+  }
+
+  free
 }
 
 // Supposes each of these stays for the passenger in turn, and keeps those that the remark allows.
@@ -60,8 +69,7 @@ pub fn Step.apply(self, remarks: [Remark], edit notes: Notes) -> Bool {
     if agree(remarks, stays) and admit(old notes, stays) { admit(notes, stays) }
   }
 
-  free = notes[@passenger].stays().filter(stay => not is_taken(stay, @passenger, notes))
-  kept = @survivors(remarks, free, notes)
+  kept = @survivors(remarks, free_stays(@passenger, notes), notes)
   has_narrowed = kept.count() < notes[@passenger].count()
   notes[@passenger] = kept
   has_narrowed

@@ -16,10 +16,10 @@ pub fn invent(train: Train, edit rng: Rng) -> Puzzle {
     else panic("the invented remarks don't settle their journey")
 }
 
-// The most sociable of a few journeys gives people the most to remember.
+// The most sociable of many journeys gives people the most to remember.
 fn invent_journey(train: Train, edit rng: Rng) -> List<Stay> {
   var journeys = List<List<Stay>>()
-  while journeys.size < 6 {
+  while journeys.size < 40 {
     if scatter(train, edit rng) is some(journey) and is_never_empty(train, journey) {
       journeys.push(journey)
     }
@@ -47,8 +47,11 @@ fn is_never_empty(train: Train, journey: [Stay]) -> Bool {
   every leg in 0..train.legs { journey.any(stay => stay.covers(leg)) }
 }
 
+// A change of neighbor overhead is worth the most, since it makes the best remark.
 fn encounters(journey: [Stay]) -> Int {
-  journey.sum(stay => Link.overhead.count(stay, journey) + Link.warmed_bunk.count(stay, journey))
+  journey.sum(
+    stay => Link.overhead.count(stay, journey).pow(2) + Link.warmed_bunk.count(stay, journey)
+  )
 }
 
 fn true_remarks(train: Train, journey: [Stay]) -> List<Remark> {

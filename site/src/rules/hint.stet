@@ -153,14 +153,13 @@ pub fn Hint.follow(self, edit board: Board) {
   }
 }
 
-// A puzzle is as hard as the longest line of reasoning that it takes to get one more bar.
-pub fn longest_argument(puzzle: Puzzle) -> Int {
+// Whether there's always another bar to be had within this many steps of reasoning.
+pub fn yields_within(puzzle: Puzzle, max_steps: Int) -> Bool {
   var board = Board(puzzle.train)
-  var longest = 0
   while next_hint(puzzle, board) is some(hint) {
-    longest = max(longest, hint.findings.size)
+    if hint.findings.size > max_steps { return false }
     hint.follow(edit board)
   }
 
-  longest
+  board.solves(puzzle)
 }

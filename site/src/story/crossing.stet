@@ -12,7 +12,7 @@ pub table Service | title: Str          | grade: Str  | patience: Int | train: T
   local           | "Milk Train"        | "Gentle"    | 4             | Train { compartments: 2, tiers: 2, legs: 4, passengers: 4 }
   mail            | "Night Mail"        | "Steady"    | 6             | Train { compartments: 2, tiers: 2, legs: 5, passengers: 6 }
   express         | "Moonlight Express" | "Tricky"    | 8             | Train { compartments: 3, tiers: 2, legs: 6, passengers: 8 }
-  grand           | "Grand Continental" | "Sleepless" | 14            | Train { compartments: 3, tiers: 3, legs: 7, passengers: 10 }
+  grand           | "Grand Continental" | "Sleepless" | 16            | Train { compartments: 3, tiers: 3, legs: 7, passengers: 10 }
 }
 
 pub type Number = Int where 1 <= it <= 9999
@@ -40,9 +40,12 @@ const station_names = [
   ["Halm", "Haven", "Holt"],
 ]
 
+// This was picked so that the very first crossing makes a good introduction.
+const seed_offset = 11
+
 pub fn Crossing.new(ticket: Ticket) -> Crossing {
   train = ticket.service.train
-  var rng = random.stream(ticket.number, Int(ticket.service))
+  var rng = random.stream(ticket.number + seed_offset, Int(ticket.service))
   puzzle = fair_puzzle(ticket.service, edit rng)
   cast = rng.sample(Character.all, train.passengers).sorted_by(character => Int(character))
   sights = rng.sample(Sight.all, train.legs)
@@ -54,7 +57,7 @@ pub fn Crossing.new(ticket: Ticket) -> Crossing {
 fn fair_puzzle(service: Service, edit rng: Rng) -> Puzzle {
   loop {
     puzzle = generator.invent(service.train, edit rng)
-    if hint.longest_argument(puzzle) <= service.patience { return puzzle }
+    if hint.yields_within(puzzle, service.patience) { return puzzle }
   }
 }
 

@@ -47,11 +47,11 @@ fn quote_count(link: Link, people: Size) -> Text {
   crowd = amount(people, "person", "different people")
   match (link, people) {
     (:overhead, 0) => "the bunk right above mine was empty for my whole ride."
-    (:overhead, 1) => "I had just one person overhead, all told."
-    (:overhead, _) => "I had {crowd} overhead, one after another."
+    (:overhead, 1) => "all told, I had just one person directly overhead."
+    (:overhead, _) => "all told, I had {crowd} directly overhead."
     (:underneath, 0) => "the bunk right below mine was empty for my whole ride."
-    (:underneath, 1) => "I had just one person underneath me, all told."
-    (:underneath, _) => "I had {crowd} underneath me, one after another."
+    (:underneath, 1) => "all told, I had just one person directly underneath."
+    (:underneath, _) => "all told, I had {crowd} directly underneath."
     (:roommate, 0) => "I had the compartment to myself the whole way."
     (:roommate, _) => "in all, I shared my compartment with {crowd}."
     (:had_bunk_earlier, 0) => "crisp sheets! Nobody had used my bunk before me."

@@ -49,7 +49,7 @@ test "each link is worded as what it is" {
 
 test "counts are exact" {
   expect worded(:counted(:overhead, 2))
-    .starts_with("“I had two different people overhead, one after another.” Exactly two people had")
+    .starts_with("“All told, I had two different people directly overhead.” Exactly two people had")
   expect worded(:counted(:underneath, 0))
     .starts_with("“The bunk right below mine was empty for my whole ride.” Nobody had")
   expect worded(:counted(:roommate, 1))
