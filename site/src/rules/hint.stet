@@ -136,7 +136,7 @@ fn retrace(puzzle: Puzzle, take notes: Notes, steps: [Step]) -> List<Finding> {
   var findings = List<Finding>()
   for step in steps {
     before = notes[step.passenger]
-    by_remark_alone = step.survivors(puzzle.remarks, before.stays(), notes)
+    by_remark_alone = step.survivors(puzzle.remarks, before.stays(), copy notes)
     _ = step.apply(puzzle.remarks, edit notes)
     after = notes[step.passenger]
     needs_free_bunk = after.count() < by_remark_alone.count()

@@ -118,6 +118,14 @@ fn may_count(link: Link, people: Size, speaker: Passenger, notes: [Options]) -> 
 
   var fewest = 0, most = 0
   for other, theirs in notes {
+    invariant every stays: List<Stay> {
+      if admit(notes, stays) {
+        mine = stays[speaker]
+        own = Int(speaker < other and link.holds(mine, mine))
+        fewest <= stays[..other].count(stay => link.holds(mine, stay)) - own <= most
+      }
+    }
+
     if other != speaker and may_link(link, notes[speaker], theirs) {
       most += 1
       if must_link(link, notes[speaker], theirs) { fewest += 1 }
