@@ -1,5 +1,5 @@
 header { display: flex; align-items: center; justify-content: space-between; gap: 1rem; margin-bottom: 0.7rem }
-h2 { margin: 0; color: var(--brass); font-size: 1.15rem }
+h2 { margin: 0; color: var(--brass); font: 700 1.2rem/1.2 var(--font-heading) }
 label { font-size: 0.85rem }
 
 .cards { display: grid; grid-template-columns: repeat(auto-fill, minmax(14.5rem, 1fr)); gap: 0.7rem }
@@ -23,4 +23,9 @@ button::after { content: ""; position: absolute; inset: 0 }
 
 small { color: var(--faded-ink); font: 0.76rem/1.3 var(--font-sans) }
 ul { display: grid; gap: 0.3rem; margin: 0.5rem 0 0; padding: 0; list-style: none }
-.remark { display: grid; margin: 0; font: 0.97rem/1.25 var(--font-heading) }
+.remark { display: grid; grid-template-columns: 1.2rem 1fr; margin: 0; font: 0.95rem/1.22 var(--font-heading) }
+.remark small { grid-column: 2 }
+.verdict :global(svg) { display: block; width: 1rem; height: 1.15rem; stroke-width: 3 }
+.kept { color: var(--faded-ink) }
+.kept .verdict { color: var(--kept) }
+.broken { color: var(--broken) }

@@ -1,9 +1,12 @@
 // A card for each passenger, with what they remember.
+import icons { Icon }
 import ../art/people { Portrait }
 import ../game
+import ../rules/board { Verdict }
 import ../rules/remark { Remark }
 import ../rules/stay { Passenger }
 import ../story/cast { Character }
+import ../story/names
 import ../story/wording
 
 var shows_meanings = false
@@ -38,7 +41,13 @@ view Card(passenger: Passenger, character: Character) {
     >
       <Portrait character={character}/>
       <strong>{character.title}</strong>
-      <small>"Not drawn yet"</small>
+      <small class="whereabouts">
+        if game.shown.bars.get(passenger) is some(some(bar)) {
+          {names.stay(game.current, bar)}
+        } else {
+          "not drawn yet"
+        }
+      </small>
     </button>
     <ul>
       for index, remark in game.current.puzzle.remarks if remark.speaker == passenger key index {
@@ -48,8 +57,23 @@ view Card(passenger: Passenger, character: Character) {
   </article>
 }
 
+table verdict_label(verdict: Verdict) -> Str {
+  :open   => "Still open"
+  :kept   => "Fits your bars"
+  :broken => "Contradicts your bars"
+}
+
 view Line(remark: Remark) {
-  <li class="remark">
+  live verdict = game.drawn.verdict(remark)
+
+  <li class="remark {@verdict.name}">
+    <span class="verdict" role="img" aria-label={verdict_label(@verdict)}>
+      match @verdict {
+        :open => <Icon name={icons.dot}/>
+        :kept => <Icon name={icons.check}/>
+        :broken => <Icon name={icons.x}/>
+      }
+    </span>
     <span class="quote">{wording.quote(game.current, remark)}</span>
     if @shows_meanings { <small>{wording.meaning(game.current, remark)}</small> }
   </li>

@@ -60,12 +60,3 @@ li { display: flex; flex-direction: column; align-items: center; margin: 0 }
   .compartment { gap: 0 0.2rem; padding-right: 0.3rem; font-size: 0.65rem }
   .compartment b { font-size: 0.7rem }
 }
-
-.grid {
-  display: grid;
-  grid-template: repeat(var(--rows), var(--row-height)) / repeat(var(--legs), minmax(0, 1fr));
-  outline: 2px solid var(--ink);
-}
-
-.cell { border: solid var(--rule); border-width: 0 1px 1px 0 }
-.cell.floor { border-bottom-color: var(--ink) }

@@ -2,12 +2,14 @@
 import ../art/sights { Landmark }
 import ../game
 import ../story/names
+import ./grid { Grid }
 
 pub view Timetable() {
   live train = game.current.train()
 
   <div
     class="timetable"
+    style.--selected-color={game.current.cast[game.selected].color}
     style.--legs={@train.legs}
     style.--tiers={@train.tiers}
     style.--rows={@train.bunks().size}
@@ -43,16 +45,6 @@ view BunkLabels() {
           <span>{names.tier(game.current, tier)}</span>
         }
       </div>
-    }
-  </div>
-}
-
-view Grid() {
-  <div class="grid">
-    for row, bunk in game.current.train().bunks() key row {
-      for leg in 0..game.current.train().legs {
-        <div class="cell" class.floor={bunk.tier == 0} data-leg={leg}></div>
-      }
     }
   </div>
 }

@@ -1,0 +1,41 @@
+// Steps that the page's tests share. Most of them play the first crossing, whose answer is:
+//
+//              Ansk      Brume      Cray      Dunlo      Ember
+//   0 upper 1
+//   1 lower 1  [ violinist          ]
+//   2 upper 2  [ nurse              ][ detective         ]
+//   3 lower 2             [ magician                     ]
+import test_tabs { BrowserTab, css }
+
+pub fn cell(row: Int, leg: Int) -> Text { css("#cell-{row}-{leg}") }
+
+// Draws by the keyboard, which needs no layout.
+pub fn draw(tab: BrowserTab, who: Str, row: Int, first_leg: Int, last_leg: Int) {
+  tab.click(who)
+  tab.press_in(cell(row, first_leg), "enter")
+  tab.press_in(cell(row, last_leg), "enter")
+}
+
+// What the cards say of those who have been drawn.
+pub fn whereabouts(tab: BrowserTab) -> List<Text> {
+  people = tab.texts(css(".passenger strong"))
+  var found = List<Text>()
+  for index, place in tab.texts(css(".whereabouts")) {
+    if place != "not drawn yet" { found.push("{people[index]}: {place}") }
+  }
+
+  found
+}
+
+// Points at a row of the first crossing's grid, this many legs along.
+pub fn point(tab: BrowserTab, row: Int, legs: F64) {
+  box = tab.bounding_box(css(".grid"))
+  tab.point_at(css(".grid"), box.width * legs / 4.0, box.height * (F64(row) + 0.5) / 4.0)
+}
+
+pub fn drag(tab: BrowserTab, from: (Int, F64), to: (Int, F64)) {
+  point(tab, from.0, from.1)
+  tab.pointer_down()
+  point(tab, to.0, to.1)
+  tab.pointer_up()
+}

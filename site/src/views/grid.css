@@ -1,0 +1,53 @@
+.grid {
+  position: relative;
+  display: grid;
+  grid-template: repeat(var(--rows), var(--row-height)) / repeat(var(--legs), minmax(0, 1fr));
+  outline: 2px solid var(--ink);
+  background: #fffaee;
+  touch-action: none;
+}
+
+.cell { min-width: 0; min-height: 0; border: solid var(--rule); border-width: 0 1px 1px 0; border-radius: 0; cursor: crosshair }
+.cell.floor { border-bottom-color: var(--ink) }
+.cell:hover { background: none }
+.cell:focus-visible { z-index: 1; outline: 3px solid var(--claret); outline-offset: -2px }
+
+@media (hover: hover) {
+  .cell:hover { background: color-mix(in srgb, var(--selected-color) 35%, transparent) }
+}
+
+.bar {
+  position: absolute;
+  top: calc(var(--row) * var(--row-height) + 2px);
+  left: calc(var(--from) / var(--legs) * 100% + 2px);
+  display: flex;
+  align-items: center;
+  gap: 0.3rem;
+  width: calc(var(--length) / var(--legs) * 100% - 5px);
+  height: calc(var(--row-height) - 5px);
+  border-radius: 8px;
+  background: var(--color);
+  box-shadow: inset 0 0 0 1px #0003;
+  font: 700 0.95rem/1 var(--font-heading);
+  container-type: inline-size;
+  cursor: grab;
+}
+
+.bar.selected { box-shadow: inset 0 0 0 2px var(--ink) }
+.bar :global(.portrait) { flex: none; width: auto; height: calc(100% - 4px) }
+
+/* These are the handles at the bar's ends. */
+.bar::before, .bar::after {
+  content: "";
+  align-self: stretch;
+  flex: 0 1 1.1rem;
+  background: repeating-linear-gradient(90deg, #0006 0 1px, transparent 1px 3px) center / 4px 35% no-repeat;
+  cursor: ew-resize;
+}
+
+.bar::before { margin-right: auto }
+.bar::after { margin-left: auto }
+
+@container (max-width: 8rem) {
+  .bar span { display: none }
+}

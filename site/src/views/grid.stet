@@ -1,0 +1,103 @@
+// The timetable's cells and bars, and the pointer and keys that draw on them.
+import ../art/people { Portrait }
+import ../game
+import ../rules/gesture { Cell }
+import ../rules/stay { Passenger, Stay }
+import ../story/names
+
+live bunks = game.current.train().bunks()
+live legs = game.current.train().legs
+
+// How many legs along the grid the pointer is.
+fn distance(event: PointerEvent) -> F64 { event.x / event.width * F64(@legs) }
+
+// A pointer that has left the grid counts as being in the nearest cell.
+fn cell_under(event: PointerEvent) -> Cell {
+  row = (event.y / event.height * F64(@bunks.size)).floor().to_int_clamped(0, @bunks.size - 1)
+  Cell { bunk: @bunks[row], leg: distance(event).floor().to_int_clamped(0, @legs - 1) }
+}
+
+pub view Grid() {
+  // Only the latest pointer to go down can draw, so a second finger can't pull at the first's bar.
+  var pointer: Int? = none
+  var cursor = (0, 0)
+
+  fn press(event: PointerEvent) {
+    if event.button != 0 { return }
+    @pointer = event.id
+    cell = cell_under(event)
+    game.press(cell, across: distance(event) - F64(cell.leg))
+  }
+
+  fn move_cursor(down: Int, right: Int) {
+    row = (@cursor.0 + down).clamp(0, @bunks.size - 1)
+    leg = (@cursor.1 + right).clamp(0, @legs - 1)
+    Window.focus("cell-{row}-{leg}")
+  }
+
+  <div
+    class="grid"
+    role="group"
+    aria-label="Bunks by leg"
+    on.pointerdown={press(event)}
+    on.pointermove={if @pointer == event.id { game.drag_to(cell_under(event)) }}
+    on.pointerup={if @pointer == event.id { game.release() }}
+    on.pointercancel={game.cancel_gesture()}
+    on.keydown.up.prevent={move_cursor(-1, 0)}
+    on.keydown.down.prevent={move_cursor(1, 0)}
+    on.keydown.left.prevent={move_cursor(0, -1)}
+    on.keydown.right.prevent={move_cursor(0, 1)}
+  >
+    for row, bunk in @bunks key row {
+      for leg in 0..@legs {
+        <CellButton
+          cell={Cell { bunk, leg }}
+          id="cell-{row}-{leg}"
+          tabindex={if @cursor == (row, leg) { 0 } else { -1 }}
+          on.focus={@cursor = (row, leg)}
+        />
+      }
+    }
+    for passenger, bar in game.shown.bars key passenger {
+      if bar is some(stay) { <Bar passenger={passenger} stay={stay}/> }
+    }
+  </div>
+}
+
+view CellButton(cell: Cell, ...button) {
+  live sleeper = gesture.occupant(game.shown, cell).map(who => names.person(game.current, who))
+
+  // The grid has already dealt with a pointer's click. One from a key has no count.
+  fn tap(event: PointerEvent) {
+    if event.click_count > 0 { return }
+    game.press(cell)
+    game.release()
+  }
+
+  <button
+    class="cell plain"
+    class.floor={cell.bunk.tier == 0}
+    aria-label="{names.stay(game.current, cell.stay())}: {@sleeper else "empty"}"
+    on.click={tap(event)}
+    ...
+  ></button>
+}
+
+view Bar(passenger: Passenger, stay: Stay) {
+  character = game.current.cast.get(passenger) else return
+  row = @bunks.find(stay.bunk) else return
+
+  <div
+    class="bar"
+    class.selected={game.selected == passenger}
+    aria-hidden="true"
+    data-passenger={character.name}
+    style.--color={character.color}
+    style.--row={row}
+    style.--from={stay.from}
+    style.--length={stay.length()}
+  >
+    <Portrait character={character}/>
+    <span>{character.title}</span>
+  </div>
+}
