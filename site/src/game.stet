@@ -1,38 +1,19 @@
-// The crossing that's open, and what the player has done with it.
-import ./rules/board { Board }
-import ./rules/gesture { Cell, Gesture }
-import ./rules/stay { Passenger }
+// The crossing that's open, and what the player has written on it.
+import extra/undo
+import ./rules/sheet { Sheet }
 import ./story/crossing { Crossing, Ticket }
 
 pub live current = Crossing(Ticket { service: :local, number: 1 })
 
-pub var selected: Passenger = 0
-pub var drawn = Board(@current.train())
-var held: Gesture? = none
+pub var written = Sheet(@current.train())
+pub var history = undo.History<Sheet>.new()
 
-// The board as it would be if the player let go now.
-pub live shown = with_gesture(@drawn, @held)
-
-fn with_gesture(take board: Board, gesture: Gesture?) -> Board {
-  if gesture is some(proposed) { board.draw(proposed.passenger, proposed.stay) }
-  board
+pub fn write(changed: Sheet) {
+  if changed == @written { return }
+  @history.record(@written)
+  @written = changed
 }
 
-pub fn select(passenger: Passenger) { @selected = passenger }
+pub fn step_back() { @history.undo(edit @written) }
 
-pub fn press(cell: Cell, across: F64 = 0.5) {
-  started = Gesture(@drawn, @selected, cell, across: across)
-  @selected = started.passenger
-  @held = started
-}
-
-pub fn drag_to(cell: Cell) {
-  if edit @held is some(moving) { moving.move_to(@drawn, cell) }
-}
-
-pub fn release() {
-  @drawn = @shown
-  @held = none
-}
-
-pub fn cancel_gesture() { @held = none }
+pub fn step_forward() { @history.redo(edit @written) }

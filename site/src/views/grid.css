@@ -51,3 +51,13 @@
 @container (max-width: 8rem) {
   .bar span { display: none }
 }
+
+.cell { display: flex; flex-wrap: wrap; place-content: center; gap: 1px; overflow: hidden }
+
+.mark {
+  width: 1.35em;
+  border-radius: 50%;
+  background: var(--color);
+  font: 700 clamp(0.5rem, 1vw, 0.75rem) / 1.35 var(--font-sans);
+  text-align: center;
+}

@@ -1,6 +1,7 @@
 // The timetable's cells and bars, and the pointer and keys that draw on them.
 import ../art/people { Portrait }
 import ../game
+import ../pen
 import ../rules/gesture { Cell }
 import ../rules/stay { Passenger, Stay }
 import ../story/names
@@ -26,7 +27,7 @@ pub view Grid() {
     if event.button != 0 { return }
     @pointer = event.id
     cell = cell_under(event)
-    game.press(cell, across: distance(event) - F64(cell.leg))
+    pen.press(cell, across: distance(event) - F64(cell.leg))
   }
 
   fn move_cursor(down: Int, right: Int) {
@@ -40,9 +41,9 @@ pub view Grid() {
     role="group"
     aria-label="Bunks by leg"
     on.pointerdown={press(event)}
-    on.pointermove={if @pointer == event.id { game.drag_to(cell_under(event)) }}
-    on.pointerup={if @pointer == event.id { game.release() }}
-    on.pointercancel={game.cancel_gesture()}
+    on.pointermove={if @pointer == event.id { pen.drag_to(cell_under(event)) }}
+    on.pointerup={if @pointer == event.id { pen.release() }}
+    on.pointercancel={pen.cancel()}
     on.keydown.up.prevent={move_cursor(-1, 0)}
     on.keydown.down.prevent={move_cursor(1, 0)}
     on.keydown.left.prevent={move_cursor(0, -1)}
@@ -58,29 +59,38 @@ pub view Grid() {
         />
       }
     }
-    for passenger, bar in game.shown.bars key passenger {
+    for passenger, bar in pen.shown.board.bars key passenger {
       if bar is some(stay) { <Bar passenger={passenger} stay={stay}/> }
     }
   </div>
 }
 
 view CellButton(cell: Cell, ...button) {
-  live sleeper = gesture.occupant(game.shown, cell).map(who => names.person(game.current, who))
+  live marked = pen.shown.marked_in(cell).map(who => game.current.cast[who])
+  live contents = match gesture.occupant(pen.shown.board, cell) {
+    some(who) => names.person(game.current, who)
+    none if @marked.is_empty() => "empty"
+    none => "maybe {names.listed(@marked.map(character => "the {character.name}"), "or")}"
+  }
 
   // The grid has already dealt with a pointer's click. One from a key has no count.
   fn tap(event: PointerEvent) {
     if event.click_count > 0 { return }
-    game.press(cell)
-    game.release()
+    pen.press(cell)
+    pen.release()
   }
 
   <button
     class="cell plain"
     class.floor={cell.bunk.tier == 0}
-    aria-label="{names.stay(game.current, cell.stay())}: {@sleeper else "empty"}"
+    aria-label="{names.stay(game.current, cell.stay())}: {@contents}"
     on.click={tap(event)}
     ...
-  ></button>
+  >
+    for character in @marked {
+      <span class="mark" style.--color={character.color}>{character.initial()}</span>
+    }
+  </button>
 }
 
 view Bar(passenger: Passenger, stay: Stay) {
@@ -89,7 +99,7 @@ view Bar(passenger: Passenger, stay: Stay) {
 
   <div
     class="bar"
-    class.selected={game.selected == passenger}
+    class.selected={pen.selected == passenger}
     aria-hidden="true"
     data-passenger={character.name}
     style.--color={character.color}

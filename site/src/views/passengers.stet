@@ -2,6 +2,7 @@
 import icons { Icon }
 import ../art/people { Portrait }
 import ../game
+import ../pen
 import ../rules/board { Verdict }
 import ../rules/remark { Remark }
 import ../rules/stay { Passenger }
@@ -30,19 +31,19 @@ pub view Passengers() {
 view Card(passenger: Passenger, character: Character) {
   <article
     class="passenger paper light"
-    class.selected={game.selected == passenger}
+    class.selected={pen.selected == passenger}
     style.--color={character.color}
   >
     <button
       class="plain"
       aria-label={character.title}
-      aria-pressed={game.selected == passenger}
-      on.click={game.select(passenger)}
+      aria-pressed={pen.selected == passenger}
+      on.click={pen.select(passenger)}
     >
       <Portrait character={character}/>
       <strong>{character.title}</strong>
       <small class="whereabouts">
-        if game.shown.bars.get(passenger) is some(some(bar)) {
+        if pen.shown.board.bars.get(passenger) is some(some(bar)) {
           {names.stay(game.current, bar)}
         } else {
           "not drawn yet"
@@ -64,7 +65,7 @@ table verdict_label(verdict: Verdict) -> Str {
 }
 
 view Line(remark: Remark) {
-  live verdict = game.drawn.verdict(remark)
+  live verdict = game.written.board.verdict(remark)
 
   <li class="remark {@verdict.name}">
     <span class="verdict" role="img" aria-label={verdict_label(@verdict)}>

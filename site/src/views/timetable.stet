@@ -1,6 +1,7 @@
 // The grid, with a row for each bunk and a column for each leg.
 import ../art/sights { Landmark }
 import ../game
+import ../pen
 import ../story/names
 import ./grid { Grid }
 
@@ -9,7 +10,7 @@ pub view Timetable() {
 
   <div
     class="timetable"
-    style.--selected-color={game.current.cast[game.selected].color}
+    style.--selected-color={game.current.cast[pen.selected].color}
     style.--legs={@train.legs}
     style.--tiers={@train.tiers}
     style.--rows={@train.bunks().size}

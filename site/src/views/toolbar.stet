@@ -1,0 +1,90 @@
+// The buttons under the grid, and the keys that do the same.
+import icons { Icon }
+import widgets/shortcuts { Command }
+import ../art/people { Portrait }
+import ../game
+import ../pen
+import ../rules/sheet { Sheet }
+
+pub type Tool = pencil | erase | undo | redo | clear | next_passenger | cancel
+
+pub const commands = [
+  Command { id: Tool.next_passenger, label: "Next passenger", keys: "n" },
+  Command { id: Tool.pencil, label: "Pencil", keys: "p" },
+  Command { id: Tool.erase, label: "Erase", keys: "e" },
+  Command { id: Tool.undo, label: "Undo", keys: "mod+z" },
+  Command { id: Tool.redo, label: "Redo", keys: "mod+shift+z" },
+  Command { id: Tool.cancel, label: "Cancel a drag", keys: "escape" },
+]
+
+live erased = {
+  var paper = game.written
+  paper.erase(pen.selected)
+  paper
+}
+
+live blank = Sheet(game.current.train())
+
+pub fn use_tool(tool: Tool) {
+  pen.cancel()
+  match tool {
+    :pencil => pen.toggle_pencil()
+    :erase => game.write(@erased)
+    :undo => game.step_back()
+    :redo => game.step_forward()
+    :clear => game.write(@blank)
+    :next_passenger => pen.select((pen.selected + 1) % game.current.cast.size)
+    :cancel => {}
+  }
+}
+
+pub view Toolbar() {
+  <div class="toolbar">
+    <Roster/>
+    <div class="tools">
+      <ToolButton tool={:pencil} label="Pencil" aria-pressed={pen.is_pencil}>
+        <Icon name={icons.pencil}/>
+      </ToolButton>
+      <ToolButton
+        tool={:erase}
+        label="Erase the {game.current.cast[pen.selected].name}"
+        disabled={@erased == game.written}
+      >
+        <Icon name={icons.eraser}/>
+      </ToolButton>
+      <ToolButton tool={:undo} label="Undo" disabled={not game.history.can_undo()}>
+        <Icon name={icons.undo_2}/>
+      </ToolButton>
+      <ToolButton tool={:redo} label="Redo" disabled={not game.history.can_redo()}>
+        <Icon name={icons.redo_2}/>
+      </ToolButton>
+      <ToolButton tool={:clear} label="Clear the grid" disabled={@blank == game.written}>
+        <Icon name={icons.trash}/>
+      </ToolButton>
+    </div>
+  </div>
+}
+
+view ToolButton(tool: Tool, label: Str, children: view(), ...button) {
+  <button class="icon ghost" aria-label={label} data-tip={label} on.click={use_tool(tool)} ...>
+    children()
+  </button>
+}
+
+// The cards may have scrolled out of sight, so everyone can be picked from here too.
+view Roster() {
+  <div class="roster" role="group" aria-label="Who to draw">
+    for passenger, character in game.current.cast key passenger {
+      <button
+        class="plain"
+        class.drawn={game.written.board.bars.get(passenger) is some(some(_))}
+        aria-label="Draw the {character.name}"
+        aria-pressed={pen.selected == passenger}
+        data-tip={character.title}
+        on.click={pen.select(passenger)}
+      >
+        <Portrait character={character}/>
+      </button>
+    }
+  </div>
+}

@@ -1,0 +1,56 @@
+import test_tabs { css, open_tab }
+import ../playing { cell, drag, draw, point, whereabouts }
+
+with test_tabs
+
+test "erasing and clearing can be undone and redone" {
+  tab = open_tab("/")
+  expect tab.is_disabled("Undo") and tab.is_disabled("Erase the detective")
+  draw(tab, "Detective", 0, 0, 0)
+  draw(tab, "Nurse", 1, 3, 3)
+  tab.click("Erase the nurse")
+  expect whereabouts(tab) == ["Detective: upper 1, Ansk to Brume"]
+  tab.click("Clear the grid")
+  expect whereabouts(tab) == []
+  tab.click("Undo")
+  tab.press("ctrl+z")
+  expect whereabouts(tab).size == 2
+  tab.click("Redo")
+  expect whereabouts(tab) == ["Detective: upper 1, Ansk to Brume"]
+}
+
+test "a whole drag is one step, and Escape drops one that's under way" {
+  tab = open_tab("/")
+  drag(tab, (0, 0.5), (0, 3.5))
+  point(tab, 2, 0.5)
+  tab.pointer_down()
+  tab.press("escape")
+  point(tab, 2, 2.5)
+  tab.pointer_up()
+  expect whereabouts(tab) == ["Detective: upper 1, Ansk to Ember"]
+  tab.click("Undo")
+  expect whereabouts(tab) == [] and tab.is_disabled("Undo")
+}
+
+test "the pencil marks a rectangle, and unmarks one that starts on a mark" {
+  tab = open_tab("/")
+  tab.click("Draw the nurse")
+  tab.click("Pencil")
+  drag(tab, (2, 2.5), (1, 0.5))
+  expect tab.texts(css(".mark")) == ["N", "N", "N", "N", "N", "N"]
+  drag(tab, (1, 0.5), (1, 3.5))
+  expect tab.count(css(".mark")) == 3 and whereabouts(tab) == []
+  expect tab.name_of(cell(2, 0)) == "upper 2, Ansk to Brume: maybe the nurse"
+}
+
+test "marks are put away while their passenger has a bar" {
+  tab = open_tab("/")
+  tab.focus(cell(0, 0))
+  for key in ["p", "enter", "n", "enter", "p"] { tab.press(key) }
+  draw(tab, "Magician", 3, 0, 1)
+  expect tab.texts(css(".mark")) == ["D"]
+  tab.press("e")
+  expect tab.texts(css(".mark")) == ["D", "M"]
+  tab.press("e")
+  expect tab.texts(css(".mark")) == ["D"]
+}
