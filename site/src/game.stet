@@ -1,19 +1,38 @@
 // The crossing that's open, and what the player has written on it.
+import storage
 import extra/undo
 import ./rules/sheet { Sheet }
 import ./story/crossing { Crossing, Ticket }
+import ./story/logbook { Logbook }
 
-pub live current = Crossing(Ticket { service: :local, number: 1 })
+// Undo mustn't wipe out what another tab has drawn.
+live store = storage.slot("logbook", Logbook {}, on.outside_change: @history.clear())
 
-pub var written = Sheet(@current.train())
+pub live book = @store.value
+pub var ticket: Ticket = @book.last
 pub var history = undo.History<Sheet>.new()
 
-pub fn write(changed: Sheet) {
-  if changed == @written { return }
-  @history.record(@written)
-  @written = changed
+pub live current = Crossing(@ticket)
+pub live written = @book.entry(@ticket).sheet()
+pub live is_solved = @written.board.solves(@current.puzzle)
+
+fn save(paper: Sheet) {
+  played = @current
+  @store.change(saved => saved.record(played, paper))
 }
 
-pub fn step_back() { @history.undo(edit @written) }
+pub fn write(paper: Sheet) {
+  if paper == @written { return }
+  @history.record(@written)
+  save(paper)
+}
 
-pub fn step_forward() { @history.redo(edit @written) }
+pub fn step_back() {
+  var paper = copy @written
+  if @history.undo(edit paper) { save(paper) }
+}
+
+pub fn step_forward() {
+  var paper = copy @written
+  if @history.redo(edit paper) { save(paper) }
+}

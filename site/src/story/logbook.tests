@@ -1,0 +1,33 @@
+import ../rules/samples { board_with, lower, small_journey, upper }
+import ./sample_crossing { small_crossing }
+
+const first = Ticket { service: :local, number: 1 }
+
+fn Logbook.play(edit self, stays: [Stay]) {
+  @record(small_crossing(), Sheet { board: board_with(stays), marks: [] })
+}
+
+test "saved bars that break the rules are dropped" {
+  bars: List<Stay?> = [lower(0, 0, 2), lower(0, 1, 3), lower(2, 0, 1), none, upper(0, 0, 1)]
+  expect Entry { ticket: first, bars }.sheet().board == board_with([lower(0, 0, 2)])
+}
+
+test "a star is kept through later hints and a cleared grid" {
+  var book = Logbook {}
+  book.play(small_journey()[..3])
+  expect book.entry(first).progress() == :started
+  book.play(small_journey())
+  book.play([])
+  book.note_help(first)
+  expect book.entry(first).progress() == :unaided
+  expect book.next_unsolved(:local, 0)?.number == 2
+  expect book.next_unsolved(:mail, 0)?.number == 1
+  expect book.next_unsolved(:local, 9999) is none
+}
+
+test "help before the solve costs the star" {
+  var book = Logbook {}
+  book.note_help(first)
+  book.play(small_journey())
+  expect book.entry(first).progress() == :solved
+}
