@@ -21,3 +21,7 @@ html, body { background: var(--night) }
 
 .paper { border-radius: 10px; background: var(--paper); color: var(--ink) }
 .portrait { display: block; width: 100%; height: auto; border-radius: 50% }
+
+dialog.paper { width: min(34rem, 100vw - 1rem); max-width: none }
+dialog.paper > header { display: flex; align-items: center; justify-content: space-between; margin-bottom: 0.5rem }
+dialog.paper h2 { margin: 0; font: 700 1.5rem/1.2 var(--font-heading) }

@@ -1,33 +1,66 @@
+// Who Had Which Bunk: the frame of the page.
+import icons { Icon }
+import router
 import widgets/shortcuts
 import widgets/tooltips
-import ./views/toolbar { Toolbar }
+import ./address
+import ./game
+import ./pen
+import ./views/departures { Departures }
 import ./views/passengers { Passengers }
 import ./views/timetable { Timetable }
+import ./views/toolbar { Toolbar }
+
+task follow_address {
+  restart on router.url
+
+  if address.current_ticket() is some(ticket) {
+    pen.reset()
+    game.open(ticket)
+  } else {
+    router.replace(address.link(game.ticket))
+  }
+}
 
 view Page() {
   var listener = shortcuts.Listener()
 
-  <div
-    class="page dark"
-    on.keydown={
-      if @listener.press(event, toolbar.commands) is some(tool) { toolbar.use_tool(tool) }
-    }
-  >
-    <header>
-      <hgroup>
-        <h1>"Who Had Which Bunk"</h1>
-        <p>"The berth list is lost. Draw it again from what the passengers remember."</p>
-      </hgroup>
-    </header>
-    <main>
-      <div class="desk">
-        <section class="berth-list paper light" aria-label="Berth list">
-          <Timetable/>
-          <Toolbar/>
-        </section>
-      </div>
-      <div class="evidence"><Passengers/></div>
-    </main>
+  fn press(key: KeyEvent) {
+    if @listener.press(key, toolbar.commands) is some(tool) { toolbar.use_tool(tool) }
+  }
+
+  <div class="page dark" on.keydown={press(event)}>
+    <Masthead/>
+    <Workspace key={game.ticket.title()}/>
     <tooltips.Tooltips/>
   </div>
+}
+
+view Masthead() {
+  var is_choosing = false
+
+  <header>
+    <hgroup>
+      <h1>"Who Had Which Bunk"</h1>
+      <p>"The berth list is lost. Draw it again from what the passengers remember."</p>
+    </hgroup>
+    <nav>
+      <button aria-haspopup="dialog" on.click={@is_choosing = true}>
+        <Icon name={icons.ticket}/>{game.ticket.title()}<Icon name={icons.chevron_down}/>
+      </button>
+    </nav>
+  </header>
+  if @is_choosing { <Departures on.close={@is_choosing = false}/> }
+}
+
+view Workspace() {
+  <main>
+    <div class="desk">
+      <section class="berth-list paper light" aria-label="Berth list">
+        <Timetable/>
+        <Toolbar/>
+      </section>
+    </div>
+    <div class="evidence"><Passengers/></div>
+  </main>
 }

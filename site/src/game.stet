@@ -1,6 +1,7 @@
 // The crossing that's open, and what the player has written on it.
 import storage
 import extra/undo
+import ./address
 import ./rules/sheet { Sheet }
 import ./story/crossing { Crossing, Ticket }
 import ./story/logbook { Logbook }
@@ -9,12 +10,18 @@ import ./story/logbook { Logbook }
 live store = storage.slot("logbook", Logbook {}, on.outside_change: @history.clear())
 
 pub live book = @store.value
-pub var ticket: Ticket = @book.last
+pub var ticket: Ticket = address.current_ticket() else @book.last
 pub var history = undo.History<Sheet>.new()
 
 pub live current = Crossing(@ticket)
 pub live written = @book.entry(@ticket).sheet()
 pub live is_solved = @written.board.solves(@current.puzzle)
+
+pub fn open(chosen: Ticket) {
+  @ticket = chosen
+  @history.clear()
+  @store.change(saved => saved.last = chosen)
+}
 
 fn save(paper: Sheet) {
   played = @current

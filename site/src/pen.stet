@@ -10,8 +10,6 @@ pub var selected: Passenger = 0
 pub var is_pencil = false
 var held: Stroke? = none
 
-pub live is_down = @held is not none
-
 // The sheet as it would be if the player let go now.
 pub live shown = with_stroke(game.written, @held)
 
@@ -24,6 +22,8 @@ fn with_stroke(take paper: Sheet, stroke: Stroke?) -> Sheet {
 
   paper
 }
+
+pub fn reset() { (@selected, @is_pencil, @held) = (0, false, none) }
 
 pub fn select(passenger: Passenger) { @selected = passenger }
 

@@ -19,6 +19,8 @@ pub type Number = Int where 1 <= it <= 9999
 
 pub data Ticket { service: Service, number: Number }
 
+pub fn Ticket.title(self) -> Text { "{@service.title} No. {@number}" }
+
 // `cast` is by passenger, and `sights` is by leg.
 pub data Crossing {
   ticket: Ticket,

@@ -1,0 +1,60 @@
+// The dialog in which to choose a crossing.
+import icons { Icon }
+import widgets/dialog
+import ../address
+import ../game
+import ../story/crossing { Number, Service, Ticket }
+
+const tickets_in_a_row = 8
+
+pub view Departures(on.close) {
+  <dialog.Dialog class="departures paper light" aria-label="Departures" on.close={on.close()}>
+    <header>
+      <h2>"Departures"</h2>
+      <button class="icon ghost" aria-label="Close" on.click={on.close()}>
+        <Icon name={icons.x}/>
+      </button>
+    </header>
+    for service in Service.all {
+      <ServiceTickets service={service} on.choose={on.close()}/>
+    }
+    <p>
+      "✓ is solved, and ★ is solved unaided. To give a friend your puzzle, send them its address."
+    </p>
+  </dialog.Dialog>
+}
+
+view ServiceTickets(service: Service, on.choose) {
+  // Another row of tickets appears once those before it have all been solved.
+  live first_unsolved = game.book.next_unsolved(service, 0)?.number else 1
+  live count = @first_unsolved.ceil_div(tickets_in_a_row) * tickets_in_a_row
+
+  train = service.train
+
+  <section>
+    <h3>"{service.title} " <em>{service.grade}</em></h3>
+    <p>"{train.passengers} passengers, {train.bunks().size} bunks, {train.legs} legs"</p>
+    <div class="tickets">
+      for index in 0..@count {
+        if Number.of(index + 1) is some(number) {
+          <TicketLink ticket={Ticket { service, number }} on.click={on.choose()}/>
+        }
+      }
+    </div>
+  </section>
+}
+
+view TicketLink(ticket: Ticket, ...a) {
+  live progress = game.book.entry(ticket).progress()
+
+  <a
+    class="ticket {@progress.name}"
+    href={address.link(ticket)}
+    aria-label="{ticket.title()}, {@progress.label}"
+    aria-current={if ticket == game.ticket { "page" }}
+    ...
+  >
+    "{ticket.number}"
+    if @progress == :solved { "✓" } else if @progress == :unaided { "★" }
+  </a>
+}
