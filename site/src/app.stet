@@ -5,7 +5,9 @@ import widgets/shortcuts
 import widgets/tooltips
 import ./address
 import ./game
+import ./hinting
 import ./pen
+import ./views/hint_card { HintCard }
 import ./views/departures { Departures }
 import ./views/passengers { Passengers }
 import ./views/timetable { Timetable }
@@ -16,6 +18,7 @@ task follow_address {
 
   if address.current_ticket() is some(ticket) {
     pen.reset()
+    hinting.dismiss()
     game.open(ticket)
   } else {
     router.replace(address.link(game.ticket))
@@ -61,6 +64,9 @@ view Workspace() {
         <Toolbar/>
       </section>
     </div>
-    <div class="evidence"><Passengers/></div>
+    <div class="evidence">
+      if hinting.offered is some(offered) { <HintCard offered={offered}/> }
+      <Passengers/>
+    </div>
   </main>
 }

@@ -34,6 +34,11 @@ pub fn write(paper: Sheet) {
   save(paper)
 }
 
+pub fn note_help() {
+  helped = @ticket
+  @store.change(saved => saved.note_help(helped))
+}
+
 pub fn step_back() {
   var paper = copy @written
   if @history.undo(edit paper) { save(paper) }

@@ -4,7 +4,7 @@ import ./deduction { Step }
 import ./options { Notes, Options, admit }
 import ./puzzle { Puzzle }
 import ./remark { Remark }
-import ./stay { Passenger, Stay }
+import ./stay { Passenger, Stay, clash }
 
 pub type Advice = draw(Stay) | erase(Stay)
 
@@ -14,16 +14,24 @@ pub data Goal { passenger: Passenger, advice: Advice }
 // left more, were it not for the people who are in the way.
 pub data Finding { step: Step, before: Options, after: Options, needs_free_bunk: Bool }
 
-pub data Hint { goal: Goal, findings: List<Finding> }
+// For a wrong bar, `objection` is the last step, which turns that bar down.
+pub data Hint { goal: Goal, findings: List<Finding>, objection: Step? }
 
 // The remarks that the hint rests on, in the order that it uses them.
 pub fn Hint.remarks(self) -> List<Size> {
+  var steps = @findings.map(finding => finding.step)
+  if @objection is some(last) { steps.push(last) }
   var used = List<Size>()
-  for finding in @findings {
-    if finding.step.remark is some(index) and not used.has(index) { used.push(index) }
+  for step in steps {
+    if step.remark is some(index) and not used.has(index) { used.push(index) }
   }
 
   used
+}
+
+pub fn Hint.needs_free_bunk(self) -> Bool {
+  @findings.any(finding => finding.needs_free_bunk)
+    or (@objection is some(last) and last.remark is none)
 }
 
 spec fn is_good_advice(goal: Goal, puzzle: Puzzle, board: Board) -> Bool {
@@ -44,10 +52,9 @@ pub fn next_hint(puzzle: Puzzle, board: Board) -> Hint? {
 
   known = trusted_notes(puzzle, board)
   (goal, steps) = try argue(puzzle.remarks, known, goals(puzzle, board))
-  Hint {
-    goal,
-    findings: retrace(puzzle, known, without_detours(puzzle.remarks, known, goal, steps)),
-  }
+  needed = without_detours(puzzle.remarks, known, goal, steps)
+  objection = goal.objection(puzzle.remarks, after_steps(puzzle.remarks, known, needed))
+  Hint { goal, findings: retrace(puzzle, known, needed), objection }
 }
 
 // Wrong bars come first, since they may be in the way of the right ones.
@@ -78,11 +85,25 @@ fn trusted_notes(puzzle: Puzzle, board: Board) -> Notes {
   notes
 }
 
-fn Goal.is_met(self, notes: [Options]) -> Bool {
+fn Goal.is_met(self, remarks: [Remark], notes: Notes) -> Bool {
   match @advice {
     :draw(stay) => notes[@passenger].settled() == stay
-    :erase(stay) => not notes[@passenger].allows(stay)
+    :erase(_) => @objection(remarks, notes) is not none
   }
+}
+
+// The plainest step that would cross out the bar that's to be erased, if there's one yet.
+fn Goal.objection(self, remarks: [Remark], take notes: Notes) -> Step? {
+  :erase(stay) = @advice else return none
+  notes[@passenger] = Options.only(stay)
+
+  // Every step checks that the bunk is free, so that goes first, or a remark would get the blame.
+  steps = [Step { passenger: @passenger, remark: none }] + deduction.all_steps(remarks, notes.size)
+  for step in steps {
+    if step.passenger == @passenger and step.apply(remarks, edit notes) { return step }
+  }
+
+  none
 }
 
 // Keeps taking the plainest step that makes progress, until one of the goals is met.
@@ -92,7 +113,7 @@ fn argue(remarks: [Remark], take notes: Notes, wanted: [Goal]) -> (Goal, List<St
   steps = deduction.all_steps(remarks, notes.size)
   var taken = List<Step>()
   loop {
-    if wanted.first_where(goal => goal.is_met(notes)) is some(met) { return (met, taken) }
+    if wanted.first_where(goal => goal.is_met(remarks, notes)) is some(met) { return (met, taken) }
     taken.push(try take_first_step(remarks, steps, edit notes))
   }
 }
@@ -112,15 +133,16 @@ fn without_detours(
   take steps: List<Step>,
 ) -> List<Step> {
   for skipped in reverse 0..steps.size {
-    var notes = copy known
-    for index, step in steps {
-      if index != skipped { _ = step.apply(remarks, edit notes) }
-    }
-
-    if goal.is_met(notes) { _ = steps.remove(skipped) }
+    shorter = steps[..skipped] + steps[skipped + 1..]
+    if goal.is_met(remarks, after_steps(remarks, copy known, shorter)) { steps = shorter }
   }
 
   steps
+}
+
+fn after_steps(remarks: [Remark], take notes: Notes, steps: [Step]) -> Notes {
+  for step in steps { _ = step.apply(remarks, edit notes) }
+  notes
 }
 
 spec fn are_true(findings: [Finding], journey: [Stay]) -> Bool {
@@ -146,10 +168,22 @@ fn retrace(puzzle: Puzzle, take notes: Notes, steps: [Step]) -> List<Finding> {
   findings
 }
 
+// The player may have drawn more since the hint was given. Any bar that's now in the way of the
+// right one has to be wrong, so it goes.
 pub fn Hint.follow(self, edit board: Board) {
+  board.erase(@goal.passenger)
+  :draw(stay) = @goal.advice else return
+  for other in 0..board.bars.size {
+    if board.bars[other] is some(bar) and clash(bar, stay) { board.erase(other) }
+  }
+
+  board.draw(@goal.passenger, stay)
+}
+
+pub fn Hint.is_followed(self, board: Board) -> Bool {
   match @goal.advice {
-    :draw(stay) => board.draw(@goal.passenger, stay)
-    :erase(_) => board.erase(@goal.passenger)
+    :draw(stay) => board.bars[@goal.passenger] == stay
+    :erase(stay) => board.bars[@goal.passenger] != stay
   }
 }
 

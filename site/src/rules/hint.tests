@@ -36,7 +36,11 @@ test "hints finish a puzzle from any board, with reasons each time" (
   // At worst, each bar has to be erased and then drawn.
   for _ in 0..10 {
     hint = next_hint(puzzle, board) else break
-    expect not hint.findings.is_empty()
+    match hint.goal.advice {
+      :draw(_) => expect not hint.findings.is_empty()
+      :erase(_) => expect hint.objection is not none
+    }
+
     expect hint.findings.all(finding => finding.after.count() < finding.before.count())
     hint.follow(edit board)
   }

@@ -29,3 +29,4 @@ ul { display: grid; gap: 0.3rem; margin: 0.5rem 0 0; padding: 0; list-style: non
 .kept { color: var(--faded-ink) }
 .kept .verdict { color: var(--kept) }
 .broken { color: var(--broken) }
+.hinted { border-radius: 3px; background: #fdeab4; box-shadow: 0 0 0 2px #fdeab4 }

@@ -2,6 +2,7 @@
 import icons { Icon }
 import ../art/people { Portrait }
 import ../game
+import ../hinting
 import ../pen
 import ../rules/board { Verdict }
 import ../rules/remark { Remark }
@@ -52,7 +53,10 @@ view Card(passenger: Passenger, character: Character) {
     </button>
     <ul>
       for index, remark in game.current.puzzle.remarks if remark.speaker == passenger key index {
-        <Line remark={remark}/>
+        <Line
+          remark={remark}
+          is_hinted={hinting.offered is some(hint) and hint.remarks().has(index)}
+        />
       }
     </ul>
   </article>
@@ -64,10 +68,10 @@ table verdict_label(verdict: Verdict) -> Str {
   :broken => "Contradicts your bars"
 }
 
-view Line(remark: Remark) {
+view Line(remark: Remark, is_hinted: Bool) {
   live verdict = game.written.board.verdict(remark)
 
-  <li class="remark {@verdict.name}">
+  <li class="remark {@verdict.name}" class.hinted={is_hinted}>
     <span class="verdict" role="img" aria-label={verdict_label(@verdict)}>
       match @verdict {
         :open => <Icon name={icons.dot}/>

@@ -3,15 +3,17 @@ import icons { Icon }
 import widgets/shortcuts { Command }
 import ../art/people { Portrait }
 import ../game
+import ../hinting
 import ../pen
 import ../rules/sheet { Sheet }
 
-pub type Tool = pencil | erase | undo | redo | clear | next_passenger | cancel
+pub type Tool = hint | pencil | erase | undo | redo | clear | next_passenger | cancel
 
 pub const commands = [
   Command { id: Tool.next_passenger, label: "Next passenger", keys: "n" },
   Command { id: Tool.pencil, label: "Pencil", keys: "p" },
   Command { id: Tool.erase, label: "Erase", keys: "e" },
+  Command { id: Tool.hint, label: "Hint", keys: "h" },
   Command { id: Tool.undo, label: "Undo", keys: "mod+z" },
   Command { id: Tool.redo, label: "Redo", keys: "mod+shift+z" },
   Command { id: Tool.cancel, label: "Cancel a drag", keys: "escape" },
@@ -28,6 +30,10 @@ live blank = Sheet(game.current.train())
 pub fn use_tool(tool: Tool) {
   pen.cancel()
   match tool {
+    :hint => {
+      hinting.ask()
+      Window.focus("hint")
+    }
     :pencil => pen.toggle_pencil()
     :erase => game.write(@erased)
     :undo => game.step_back()
@@ -61,6 +67,9 @@ pub view Toolbar() {
       <ToolButton tool={:clear} label="Clear the grid" disabled={@blank == game.written}>
         <Icon name={icons.trash}/>
       </ToolButton>
+      <button class="primary" disabled={game.is_solved} on.click={use_tool(:hint)}>
+        <Icon name={icons.lightbulb}/>"Hint"
+      </button>
     </div>
   </div>
 }

@@ -1,0 +1,60 @@
+import test_tabs { css, open_tab }
+import ./playing { draw, whereabouts }
+
+with test_tabs
+
+test "a hint quotes its remarks, then reasons from them, then draws" {
+  tab = open_tab("/")
+  tab.click("Hint")
+  expect tab.is_visible("You can work out the magician.")
+  expect tab.texts(css(".cited")) == [
+    "Magician: “I only just caught the train at Brume.”",
+    "Magician: “There was a brass 2 on my door.”",
+    "Magician: “I rode three legs, and felt every mile.”",
+    "Magician: “All told, I had two different people directly overhead.”",
+  ]
+  expect tab.count(css(".selected .hinted")) == 4 and tab.count(css(".hinted")) == 4
+  expect tab.count(css(".conclusion")) == 0
+
+  tab.click("Talk me through it")
+  expect tab.texts(css(".conclusion")) == [
+    "So the magician boarded at Brume and left at Cray, Dunlo or Ember.",
+    "So the magician was in compartment 2.",
+    "So the magician left at Ember.",
+    "So the magician was in lower 2.",
+  ]
+
+  tab.click("Draw that bar")
+  expect whereabouts(tab) == ["Magician: lower 2, Brume to Ember"]
+  expect tab.count(css(".cited")) == 0
+}
+
+test "a hint quotes the remark that a wrong bar goes against" {
+  tab = open_tab("/")
+  draw(tab, "Violinist", 1, 0, 2)
+  tab.click("Hint")
+  expect tab.is_visible("Your bar for the violinist can’t be right.")
+  expect tab.texts(css(".cited")) == ["Violinist: “I rode two legs, and felt every mile.”"]
+  tab.click("Hint")
+  expect tab.texts(css(".conclusion")) == ["Your bar doesn’t fit that."]
+  tab.click("Erase that bar")
+  expect whereabouts(tab) == []
+}
+
+test "a hint clears away a bar that has since been drawn in its way" {
+  tab = open_tab("/")
+  tab.click("Hint")
+  draw(tab, "Nurse", 3, 0, 1)
+  tab.click("Talk me through it")
+  tab.click("Draw that bar")
+  expect whereabouts(tab) == ["Magician: lower 2, Brume to Ember"]
+}
+
+test "a hint doesn't follow the player to another crossing" {
+  tab = open_tab("/")
+  tab.press("h")
+  expect tab.count(css(".hint")) == 1
+  tab.click("Milk Train No. 1")
+  tab.click("Milk Train No. 2, not started")
+  expect tab.count(css(".hint")) == 0
+}
