@@ -8,13 +8,13 @@ nav { display: flex; gap: 0.4rem }
 nav button { border-color: #ffffff38; background: #ffffff10; color: var(--paper) }
 nav button:hover { background: #ffffff24 }
 
-main { display: grid; grid-template-columns: minmax(0, 7fr) minmax(0, 5fr); align-items: start; gap: 1.4rem }
-.desk, .evidence { display: grid; grid-template-columns: minmax(0, 1fr); gap: 0.7rem }
+main { display: grid; grid-template-columns: minmax(0, 7fr) minmax(0, 5fr); gap: 1.4rem }
+.desk, .evidence { display: flex; flex-direction: column; gap: 0.7rem }
 .berth-list { padding: 0.7rem 0.9rem }
 
 /* The grid stays in sight while the remarks scroll, wherever there's height enough for that. */
-@media (min-height: 44rem) {
-  .desk { position: sticky; top: 0.7rem }
+@media (min-height: 36rem) {
+  .berth-list { position: sticky; top: 0.4rem; z-index: 2; box-shadow: 0 0 0 0.45rem var(--night) }
 }
 
 @media (max-width: 56rem) {
@@ -23,8 +23,4 @@ main { display: grid; grid-template-columns: minmax(0, 7fr) minmax(0, 5fr); alig
   main { grid-template-columns: minmax(0, 1fr); gap: 0.7rem }
   .desk { display: contents }
   .berth-list { padding: 0.5rem }
-}
-
-@media (max-width: 56rem) and (min-height: 40rem) {
-  .berth-list { position: sticky; top: 0; z-index: 2; box-shadow: 0 6px 14px #0b1026cc }
 }

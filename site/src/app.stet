@@ -10,6 +10,7 @@ import ./pen
 import ./views/hint_card { HintCard }
 import ./views/departures { Departures }
 import ./views/passengers { Passengers }
+import ./views/preview { Preview }
 import ./views/timetable { Timetable }
 import ./views/toolbar { Toolbar }
 
@@ -59,6 +60,7 @@ view Masthead() {
 view Workspace() {
   <main>
     <div class="desk">
+      <Preview/>
       <section class="berth-list paper light" aria-label="Berth list">
         <Timetable/>
         <Toolbar/>

@@ -2,12 +2,16 @@
 import ./game
 import ./rules/gesture { Cell, Gesture }
 import ./rules/sheet { Sheet }
-import ./rules/stay { Passenger }
+import ./rules/stay { Leg, Passenger }
 
 type Stroke = ink(Gesture) | pencil(passenger: Passenger, from: Cell, to: Cell)
 
 pub var selected: Passenger = 0
 pub var is_pencil = false
+
+// The leg that the pointer or the focus was last on.
+pub var leg: Leg = 0
+
 var held: Stroke? = none
 
 // The sheet as it would be if the player let go now.
@@ -23,13 +27,14 @@ fn with_stroke(take paper: Sheet, stroke: Stroke?) -> Sheet {
   paper
 }
 
-pub fn reset() { (@selected, @is_pencil, @held) = (0, false, none) }
+pub fn reset() { (@selected, @is_pencil, @leg, @held) = (0, false, 0, none) }
 
 pub fn select(passenger: Passenger) { @selected = passenger }
 
 pub fn toggle_pencil() { @is_pencil = not @is_pencil }
 
 pub fn press(cell: Cell, across: F64 = 0.5) {
+  point_at(cell)
   if @is_pencil and gesture.occupant(game.written.board, cell) is none {
     @held = :pencil(@selected, cell, cell)
   } else {
@@ -38,6 +43,8 @@ pub fn press(cell: Cell, across: F64 = 0.5) {
     @held = :ink(started)
   }
 }
+
+pub fn point_at(cell: Cell) { @leg = cell.leg }
 
 pub fn drag_to(cell: Cell) {
   match edit @held {

@@ -30,6 +30,11 @@ pub view Grid() {
     pen.press(cell, across: distance(event) - F64(cell.leg))
   }
 
+  fn move(event: PointerEvent) {
+    pen.point_at(cell_under(event))
+    if @pointer == event.id { pen.drag_to(cell_under(event)) }
+  }
+
   fn move_cursor(down: Int, right: Int) {
     row = (@cursor.0 + down).clamp(0, @bunks.size - 1)
     leg = (@cursor.1 + right).clamp(0, @legs - 1)
@@ -41,7 +46,7 @@ pub view Grid() {
     role="group"
     aria-label="Bunks by leg"
     on.pointerdown={press(event)}
-    on.pointermove={if @pointer == event.id { pen.drag_to(cell_under(event)) }}
+    on.pointermove={move(event)}
     on.pointerup={if @pointer == event.id { pen.release() }}
     on.pointercancel={pen.cancel()}
     on.keydown.up.prevent={move_cursor(-1, 0)}
@@ -55,7 +60,10 @@ pub view Grid() {
           cell={Cell { bunk, leg }}
           id="cell-{row}-{leg}"
           tabindex={if @cursor == (row, leg) { 0 } else { -1 }}
-          on.focus={@cursor = (row, leg)}
+          on.focus={
+            @cursor = (row, leg)
+            pen.point_at(Cell { bunk, leg })
+          }
         />
       }
     }

@@ -8,6 +8,6 @@ p { justify-self: start; margin: 0 }
 .conclusion { grid-column: 2; color: var(--claret); font-size: 0.85rem; font-weight: 600; line-height: 1.35 }
 
 /* The grid stays at the top of a narrow screen, so the hint has to stop below it. */
-@media (max-width: 56rem) and (min-height: 40rem) {
+@media (max-width: 56rem) and (min-height: 36rem) {
   .hint { scroll-margin-top: 26rem }
 }
