@@ -5,8 +5,8 @@ h1 { margin: 0; color: var(--paper); font-size: 1.75rem; line-height: 1.1 }
 hgroup p { margin: 0; color: var(--moonlight); font: italic 1rem/1.3 var(--font-heading) }
 
 nav { display: flex; gap: 0.4rem }
-nav button { border-color: #ffffff38; background: #ffffff10; color: var(--paper) }
-nav button:hover { background: #ffffff24 }
+nav > :global(button) { border-color: #ffffff38; background: #ffffff10; color: var(--paper) }
+nav > :global(button:hover) { background: #ffffff24 }
 
 main { display: grid; grid-template-columns: minmax(0, 7fr) minmax(0, 5fr); gap: 1.4rem }
 .desk, .evidence { display: flex; flex-direction: column; gap: 0.7rem }

@@ -1,16 +1,19 @@
 // Who Had Which Bunk: the frame of the page.
 import icons { Icon }
 import router
+import widgets/dialog
 import widgets/shortcuts
 import widgets/tooltips
 import ./address
 import ./game
 import ./hinting
 import ./pen
+import ./views/grid { Grid }
 import ./views/hint_card { HintCard }
 import ./views/departures { Departures }
 import ./views/passengers { Passengers }
 import ./views/preview { Preview }
+import ./views/solution { SolutionButton }
 import ./views/timetable { Timetable }
 import ./views/toolbar { Toolbar }
 
@@ -36,6 +39,7 @@ view Page() {
   <div class="page dark" on.keydown={press(event)}>
     <Masthead/>
     <Workspace key={game.ticket.title()}/>
+    <dialog.ConfirmDialog/>
     <tooltips.Tooltips/>
   </div>
 }
@@ -52,6 +56,7 @@ view Masthead() {
       <button aria-haspopup="dialog" on.click={@is_choosing = true}>
         <Icon name={icons.ticket}/>{game.ticket.title()}<Icon name={icons.chevron_down}/>
       </button>
+      <SolutionButton key={game.ticket.title()}/>
     </nav>
   </header>
   if @is_choosing { <Departures on.close={@is_choosing = false}/> }
@@ -62,7 +67,7 @@ view Workspace() {
     <div class="desk">
       <Preview/>
       <section class="berth-list paper light" aria-label="Berth list">
-        <Timetable/>
+        <Timetable><Grid/></Timetable>
         <Toolbar/>
       </section>
     </div>

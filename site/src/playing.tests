@@ -16,6 +16,13 @@ pub fn draw(tab: BrowserTab, who: Str, row: Int, first_leg: Int, last_leg: Int) 
   tab.press_in(cell(row, last_leg), "enter")
 }
 
+pub fn solve(tab: BrowserTab) {
+  draw(tab, "Violinist", 1, 0, 1)
+  draw(tab, "Nurse", 2, 0, 1)
+  draw(tab, "Detective", 2, 2, 3)
+  draw(tab, "Magician", 3, 1, 3)
+}
+
 // What the cards say of those who have been drawn.
 pub fn whereabouts(tab: BrowserTab) -> List<Text> {
   people = tab.texts(css(".passenger strong"))

@@ -61,3 +61,12 @@
   font: 700 clamp(0.5rem, 1vw, 0.75rem) / 1.35 var(--font-sans);
   text-align: center;
 }
+
+.solution { touch-action: auto; pointer-events: none }
+.solution .bar { justify-content: center; font-size: 0.8rem }
+.solution .bar::before, .solution .bar::after { content: none }
+.playhead { position: absolute; inset-block: -10px 0; width: 3px; border-radius: 2px; background: var(--claret); translate: -50% }
+
+@container (min-width: 6rem) {
+  .solution .bar span { display: inline }
+}

@@ -44,6 +44,7 @@ pub view Grid() {
   <div
     class="grid"
     role="group"
+    style.--selected-color={game.current.cast[pen.selected].color}
     aria-label="Bunks by leg"
     on.pointerdown={press(event)}
     on.pointermove={move(event)}
@@ -68,7 +69,9 @@ pub view Grid() {
       }
     }
     for passenger, bar in pen.shown.board.bars key passenger {
-      if bar is some(stay) { <Bar passenger={passenger} stay={stay}/> }
+      if bar is some(stay) {
+        <Bar passenger={passenger} stay={stay} is_selected={pen.selected == passenger}/>
+      }
     }
   </div>
 }
@@ -101,14 +104,28 @@ view CellButton(cell: Cell, ...button) {
   </button>
 }
 
-view Bar(passenger: Passenger, stay: Stay) {
+// The hidden journey, with a line that's `distance` legs along.
+pub view SolutionGrid(distance: F64) {
+  <div class="grid solution">
+    for row, bunk in @bunks key row {
+      for leg in 0..@legs { <div class="cell" class.floor={bunk.tier == 0}></div> }
+    }
+    for passenger, stay in game.current.puzzle.journey key passenger {
+      <Bar passenger={passenger} stay={stay}/>
+    }
+    <div class="playhead" style.left="{distance / F64(@legs) * 100.0}%"></div>
+  </div>
+}
+
+view Bar(passenger: Passenger, stay: Stay, is_selected: Bool = false) {
   character = game.current.cast.get(passenger) else return
   row = @bunks.find(stay.bunk) else return
 
   <div
     class="bar"
-    class.selected={pen.selected == passenger}
-    aria-hidden="true"
+    class.selected={is_selected}
+    role="img"
+    aria-label="{character.title}: {names.stay(game.current, stay)}"
     data-passenger={character.name}
     style.--color={character.color}
     style.--row={row}

@@ -60,3 +60,6 @@ li { display: flex; flex-direction: column; align-items: center; margin: 0 }
   .compartment { gap: 0 0.2rem; padding-right: 0.3rem; font-size: 0.65rem }
   .compartment b { font-size: 0.7rem }
 }
+
+.timetable.compact { --row-height: clamp(1.3rem, calc(9rem / var(--rows)), 2.2rem) }
+.compact .sights { display: none }

@@ -1,23 +1,21 @@
-// The grid, with a row for each bunk and a column for each leg.
+// The headings round a grid: the route along the top, and the bunks down the side.
 import ../art/sights { Landmark }
 import ../game
-import ../pen
 import ../story/names
-import ./grid { Grid }
 
-pub view Timetable() {
+pub view Timetable(is_compact: Bool = false, children: view()) {
   live train = game.current.train()
 
   <div
     class="timetable"
-    style.--selected-color={game.current.cast[pen.selected].color}
+    class.compact={is_compact}
     style.--legs={@train.legs}
     style.--tiers={@train.tiers}
     style.--rows={@train.bunks().size}
   >
     <Route/>
     <BunkLabels/>
-    <Grid/>
+    children()
   </div>
 }
 
