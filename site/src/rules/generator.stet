@@ -30,10 +30,12 @@ fn invent_journey(train: Train, edit rng: Rng) -> List<Stay> {
 
 // Returns none if the first passengers leave too little room for the rest.
 fn scatter(train: Train, edit rng: Rng) -> List<Stay>? {
+  // Long stays fill the bunks, and leave no room for the comings and goings that make a puzzle.
+  longest = train.legs / 2 + 1
   bunks = train.bunks()
   var stays = List<Stay>()
   for _ in 0..100 {
-    length = rng.between(1, max(1, train.legs - 1))
+    length = rng.between(1, longest)
     from = rng.between(0, train.legs - length)
     stay = Stay { bunk: bunks[rng.below(bunks.size)], from, to: from + length }
     if not stays.any(other => clash(stay, other)) { stays.push(stay) }
@@ -140,10 +142,12 @@ fn enough_to_settle(train: Train, offered: [Remark]) -> List<Remark> {
   chosen
 }
 
-// Drops the remarks that the rest can do without, dullest first, but leaves nobody silent.
+// Drops the remarks that the rest can do without, dullest first. It always keeps the best one, and
+// leaves nobody silent.
 fn without_spares(train: Train, remarks: [Remark], journey: [Stay]) -> List<Remark> {
   var kept: List<Remark> = remarks
-  for spare in remarks.sorted_by(remark => charm(remark.memory)) {
+  by_charm = remarks.sorted_by(remark => charm(remark.memory))
+  for spare in by_charm[..by_charm.size - 1] {
     rest = kept.filter(remark => remark != spare)
     still_speaks = rest.any(remark => remark.speaker == spare.speaker)
     if still_speaks and deduction.settles(train, rest, journey) { kept = rest }
