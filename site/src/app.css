@@ -4,11 +4,12 @@ header { display: flex; flex-wrap: wrap; align-items: center; justify-content: s
 h1 { margin: 0; color: var(--paper); font-size: 1.75rem; line-height: 1.1 }
 hgroup p { margin: 0; color: var(--moonlight); font: italic 1rem/1.3 var(--font-heading) }
 
-nav { display: flex; gap: 0.4rem }
+nav { display: flex; flex-wrap: wrap; gap: 0.4rem }
 nav > :global(button) { border-color: #ffffff38; background: #ffffff10; color: var(--paper) }
 nav > :global(button:hover) { background: #ffffff24 }
 
-main { display: grid; grid-template-columns: minmax(0, 7fr) minmax(0, 5fr); gap: 1.4rem }
+/* In a low window the first column narrows, so that the picture leaves room for the grid. */
+main { display: grid; grid-template-columns: min(58%, max(38rem, (100vh - 28rem) * 2.5)) minmax(0, 1fr); gap: 1.4rem }
 .desk, .evidence { display: flex; flex-direction: column; gap: 0.7rem }
 .berth-list { padding: 0.7rem 0.9rem }
 
@@ -20,6 +21,7 @@ main { display: grid; grid-template-columns: minmax(0, 7fr) minmax(0, 5fr); gap:
 @media (max-width: 56rem) {
   .page { padding: 0 0.6rem 1.5rem }
   h1 { font-size: 1.45rem }
+  nav > :global(button) { padding-inline: 0.45rem; font-size: 0.85rem }
   main { grid-template-columns: minmax(0, 1fr); gap: 0.7rem }
   .desk { display: contents }
   .berth-list { padding: 0.5rem }

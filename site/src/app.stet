@@ -9,11 +9,13 @@ import ./game
 import ./hinting
 import ./pen
 import ./views/grid { Grid }
+import ./views/help { Help }
 import ./views/hint_card { HintCard }
 import ./views/departures { Departures }
 import ./views/passengers { Passengers }
 import ./views/preview { Preview }
 import ./views/solution { SolutionButton }
+import ./views/status { Status }
 import ./views/timetable { Timetable }
 import ./views/toolbar { Toolbar }
 
@@ -46,6 +48,7 @@ view Page() {
 
 view Masthead() {
   var is_choosing = false
+  var is_reading_help = false
 
   <header>
     <hgroup>
@@ -57,8 +60,17 @@ view Masthead() {
         <Icon name={icons.ticket}/>{game.ticket.title()}<Icon name={icons.chevron_down}/>
       </button>
       <SolutionButton key={game.ticket.title()}/>
+      <button
+        class="icon"
+        aria-label="How to play"
+        data-tip="How to play"
+        on.click={@is_reading_help = true}
+      >
+        <Icon name={icons.circle_question_mark}/>
+      </button>
     </nav>
   </header>
+  if @is_reading_help { <Help on.close={@is_reading_help = false}/> }
   if @is_choosing { <Departures on.close={@is_choosing = false}/> }
 }
 
@@ -72,7 +84,7 @@ view Workspace() {
       </section>
     </div>
     <div class="evidence">
-      if hinting.offered is some(offered) { <HintCard offered={offered}/> }
+      if hinting.offered is some(offered) { <HintCard offered={offered}/> } else { <Status/> }
       <Passengers/>
     </div>
   </main>

@@ -1,5 +1,5 @@
 import test_tabs { css, open_tab }
-import ./playing { cell, drag, draw, whereabouts }
+import ./playing { cell, drag, draw, solve, whereabouts }
 
 with test_tabs
 
@@ -67,4 +67,46 @@ test "remarks are ticked or crossed as the bars decide them" {
   expect tab.texts(css(".kept .quote"))
     == ["“I only just caught the train at Brume.”", "“I rode three legs, and felt every mile.”"]
   expect tab.texts(css(".broken .quote")) == ["“There was a brass 2 on my door.”"]
+}
+
+test "the status line follows the game from the first bar to the last" {
+  tab = open_tab("/")
+  status = css(".standing p")
+  expect tab.has_text(status, "Pick a passenger, then drag")
+  draw(tab, "Violinist", 1, 0, 1)
+  expect tab.texts(status) == ["1 of 4 drawn. Pick another passenger."]
+
+  // This has the wrong door, nobody overhead, and no wall between the two of them.
+  draw(tab, "Magician", 0, 1, 3)
+  expect tab.texts(status) == ["2 of 4 drawn, but your bars contradict three remarks."]
+  solve(tab)
+  expect tab.texts(status) == ["★ Solved unaided. The berth list is whole again."]
+}
+
+test "the rules can be read, and keys don't reach the grid behind them" {
+  tab = open_tab("/")
+  draw(tab, "Nurse", 2, 0, 1)
+  tab.click("How to play")
+  expect tab.is_visible("Each passenger kept one bunk for one unbroken run of legs.")
+  tab.press("e")
+  tab.press("escape")
+  expect whereabouts(tab) == ["Nurse: upper 2, Ansk to Cray"]
+}
+
+test "the largest train fits a phone, and a hint stops below the grid" {
+  set_time_limit(120s)
+  tab = open_tab("/?train=grand&no=1")
+  tab.resize(360, 780)
+  expect not tab.overflows_horizontally(css("html"))
+  tab.scroll_by(css(".berth-list"), 0.0, 1500.0)
+  tab.click("Hint")
+  (grid, hint) = (tab.bounding_box(css(".berth-list")), tab.bounding_box(css(".hint")))
+  expect grid.y + grid.height <= hint.y < 700.0
+}
+
+test "nothing that a restless player does breaks the page" {
+  set_time_limit(120s)
+  tab = open_tab("/")
+  tab.set_frame_rate(2)
+  tab.run_random_steps(80)
 }

@@ -9,5 +9,5 @@ p { justify-self: start; margin: 0 }
 
 /* The grid stays at the top of a narrow screen, so the hint has to stop below it. */
 @media (max-width: 56rem) and (min-height: 36rem) {
-  .hint { scroll-margin-top: 26rem }
+  .hint { scroll-margin-top: 28.5rem }
 }

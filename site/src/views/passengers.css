@@ -8,7 +8,7 @@ label { font-size: 0.85rem }
 .passenger:hover { background: color-mix(in srgb, var(--color) 12%, var(--paper)) }
 
 .passenger.selected {
-  background: color-mix(in srgb, var(--color) 30%, white);
+  background: color-mix(in srgb, var(--color) 30%, #fffbe8);
   box-shadow: 0 0 0 2px var(--night), 0 0 0 5px var(--color);
 }
 

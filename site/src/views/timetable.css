@@ -53,7 +53,7 @@ li { display: flex; flex-direction: column; align-items: center; margin: 0 }
 }
 
 @media (max-width: 40rem) {
-  .timetable { --row-height: clamp(1.7rem, calc(22vh / var(--rows)), 2.8rem); padding-right: 0.6rem }
+  .timetable { --row-height: clamp(1.7rem, calc(22vh / var(--rows)), 2.8rem); padding-right: 0.9rem }
   .sights li { font-size: 0.62rem }
   .sights svg { height: 1.2rem }
   .stations li { font-size: 0.7rem }

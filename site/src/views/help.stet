@@ -1,0 +1,42 @@
+import icons { Icon }
+import widgets/dialog
+import widgets/shortcuts
+import ./toolbar
+
+pub view Help(on.close) {
+  <dialog.Dialog class="paper light" aria-label="How to play" on.close={on.close()}>
+    <header>
+      <h2>"How to play"</h2>
+      <button class="icon ghost" aria-label="Close" on.click={on.close()}>
+        <Icon name={icons.x}/>
+      </button>
+    </header>
+    <p>
+      "The attendant has lost the berth list. Each row of the grid is a bunk, and each column is a leg, the stretch between two stations. Draw a bar for every passenger."
+    </p>
+    <h3>"The rules"</h3>
+    <ul>
+      <li>"Each passenger kept one bunk for one unbroken run of legs."</li>
+      <li>
+        "No bunk held two people at once, though it could change hands at a station, or stand empty."
+      </li>
+      <li>
+        "Every remark is true, and together they settle all the bars. You never have to guess."
+      </li>
+    </ul>
+    <h3>"Drawing"</h3>
+    <ul>
+      <li>"Pick a passenger and drag along a row, or tap their first leg and then their last."</li>
+      <li>"Drag a bar’s end to resize it, or its middle to move it."</li>
+      <li>
+        "The pencil marks where someone might have been. Go over marks again to rub them out."
+      </li>
+      <li>
+        "A remark gets a tick when your bars make it true, and a cross when they contradict it. One that counts people isn’t ticked until everyone is drawn."
+      </li>
+    </ul>
+    <h3>"Keys"</h3>
+    <p>"In the grid, the arrow keys move and Enter taps."</p>
+    <shortcuts.Sheet commands={toolbar.commands}/>
+  </dialog.Dialog>
+}
