@@ -1,5 +1,5 @@
 import test_tabs { css, open_tab }
-import ./playing { draw, whereabouts }
+import ./playing { cell, draw, whereabouts }
 
 with test_tabs
 
@@ -57,4 +57,18 @@ test "a hint doesn't follow the player to another crossing" {
   tab.click("Milk Train No. 1")
   tab.click("Milk Train No. 2, not started")
   expect tab.count(css(".hint")) == 0
+}
+
+test "hints alone finish the largest train, on the rows that the cards name" {
+  set_time_limit(180s)
+  tab = open_tab("/?train=grand&no=1")
+  for _ in 0..10 {
+    for button in ["Hint", "Talk me through it", "Draw that bar"] { tab.click(button) }
+  }
+
+  expect tab.is_visible("Solved. The berth list is whole again.")
+  expect tab.count(css(".remark.kept")) == 27 and tab.count(css(".remark")) == 27
+  expect whereabouts(tab)[1..3]
+    == ["Beekeeper: middle 2, Dunlo to Holt", "Chef: upper 3, Ansk to Dunlo"]
+  expect tab.name_of(cell(4, 3)) == "middle 2, Dunlo to Ember: the beekeeper"
 }

@@ -1,3 +1,4 @@
+import ./remark { Memory }
 import ./samples { board_with, lower, small_journey, small_puzzle, upper }
 
 test "drawing someone again replaces their bar" {
@@ -30,4 +31,14 @@ test "a remark about two people waits for both of them" {
   expect board_with([lower(0, 0, 2)]).verdict(warm_bunk) == :open
   expect board_with([lower(0, 0, 2), lower(0, 2, 3)]).verdict(warm_bunk) == :kept
   expect board_with([lower(0, 0, 2), lower(0, 3, 4)]).verdict(warm_bunk) == :broken
+}
+
+test "a full board leaves no remark undecided" (
+  moves: List<(u8, Stay)>,
+  speaker: u8,
+  memory: Memory,
+) {
+  var board = board_with(small_journey())
+  for (who, stay) in moves { board.draw(who % 4, stay) }
+  expect board.verdict(Remark { speaker: speaker % 4, memory }) != :open
 }

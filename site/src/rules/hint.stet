@@ -171,6 +171,13 @@ fn retrace(puzzle: Puzzle, take notes: Notes, steps: [Step]) -> List<Finding> {
 // The player may have drawn more since the hint was given. Any bar that's now in the way of the
 // right one has to be wrong, so it goes.
 pub fn Hint.follow(self, edit board: Board) {
+  // Nobody else's bar is lost unless it's in the way.
+  claim every other, bar in old board.bars {
+    if other != @goal.passenger and board.bars[other] != bar {
+      bar is some(theirs) and @goal.advice is :draw(stay) and clash(theirs, stay)
+    }
+  }
+
   board.erase(@goal.passenger)
   :draw(stay) = @goal.advice else return
   for other in 0..board.bars.size {
