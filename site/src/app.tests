@@ -99,9 +99,13 @@ test "the largest train fits a phone, and a hint stops below the grid" {
   tab.resize(360, 780)
   expect not tab.overflows_horizontally(css("html"))
   tab.scroll_by(css(".berth-list"), 0.0, 1500.0)
-  tab.click("Hint")
-  (grid, hint) = (tab.bounding_box(css(".berth-list")), tab.bounding_box(css(".hint")))
-  expect grid.y + grid.height <= hint.y < 700.0
+
+  // The second press makes the hint much taller.
+  for _ in 0..2 {
+    tab.click("Hint")
+    (grid, hint) = (tab.bounding_box(css(".berth-list")), tab.bounding_box(css(".hint")))
+    expect grid.y + grid.height <= hint.y < 500.0
+  }
 }
 
 test "nothing that a restless player does breaks the page" {

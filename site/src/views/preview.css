@@ -11,7 +11,8 @@ figcaption {
   translate: -50%;
   margin: 0;
   padding: 0 0.8rem;
-  background: #0b0f26;
+  border-radius: 7px 7px 0 0;
+  background: #303a70;
   white-space: nowrap;
   color: var(--paper);
   font: italic clamp(0.7rem, 1.2vw, 0.9rem) / 1.25 var(--font-heading);

@@ -33,6 +33,7 @@ pub fn use_tool(tool: Tool) {
     :hint => {
       hinting.ask()
       Window.focus("hint")
+      Window.scroll_to("hint")
     }
     :pencil => pen.toggle_pencil()
     :erase => game.write(@erased)
