@@ -7,6 +7,8 @@ test "the first crossing has its stations, its bunks and its passengers" {
   tab = open_tab("/")
   expect tab.texts(css(".stations li")) == ["Ansk", "Brume", "Cray", "Dunlo", "Ember"]
   expect tab.texts(css(".compartment span")) == ["upper", "lower", "upper", "lower"]
+  expect tab.texts(css(".compartment b")) == ["1", "2"]
+  expect tab.texts(css(".sights li")) == ["funfair", "aqueduct", "forest", "volcano"]
   expect tab.count(css(".cell")) == 16
   expect tab.texts(css(".passenger strong")) == ["Detective", "Magician", "Nurse", "Violinist"]
 }
@@ -51,6 +53,18 @@ test "two taps draw a bar, and an interrupted touch leaves it alone" {
   expect whereabouts(tab) == ["Detective: lower 2, Ansk to Brume"]
   tab.cancel_touch()
   expect whereabouts(tab) == ["Detective: lower 1, Ansk to Dunlo"]
+}
+
+test "with two fingers down, only the later one draws" {
+  tab = open_tab("/")
+  tab.finger_down(cell(0, 0), 10.0, 10.0)
+  tab.finger_down(cell(2, 1), 10.0, 10.0, finger: 2)
+  tab.finger_move(cell(0, 3), 10.0, 10.0)
+  tab.finger_up()
+  expect whereabouts(tab) == ["Detective: upper 2, Brume to Cray"]
+  tab.finger_move(cell(2, 2), 10.0, 10.0, finger: 2)
+  tab.finger_up(finger: 2)
+  expect whereabouts(tab) == ["Detective: upper 2, Brume to Dunlo"]
 }
 
 test "the arrow keys and Enter draw a bar" {

@@ -48,6 +48,18 @@ test "giving up asks first, shows the hidden journey and leaves the player's bar
   expect whereabouts(tab) == ["Nurse: upper 1, Dunlo to Ember"]
 }
 
+test "the platform's sign and the line on the grid both show where the train is" {
+  tab = open_tab("/")
+  tab.set_reduced_motion(true)
+  tab.click("Solution")
+  tab.click("Show me")
+  expect tab.is_visible("Play")
+  tab.type("Time", "17000")
+  expect tab.has_text(css(".picture"), "Cray")
+  (grid, line) = (tab.bounding_box(css(".grid.solution")), tab.bounding_box(css(".playhead")))
+  expect (line.x - grid.x - grid.width / 2.0).abs() < 3.0
+}
+
 test "a hint or a look at the solution costs the star" {
   tab = open_tab("/")
   for button in each("Hint", "Solution,Show me,Close").split(',') { tab.click(button) }
