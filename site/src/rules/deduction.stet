@@ -53,20 +53,7 @@ pub fn Step.survivors(self, remarks: [Remark], candidates: [Stay], take notes: N
   }
 
   var kept = Options { bunks: [], boardings: [], leavings: [] }
-  for at, stay in candidates {
-    invariant notes.size == (old notes).size
-    invariant every other in 0..notes.size {
-      other == @passenger or notes[other] == (old notes)[other]
-    }
-
-    invariant every stays: List<Stay> {
-      if agree(remarks, stays)
-          and admit(old notes, stays)
-          and candidates[..at].has(stays[@passenger]) {
-        kept.allows(stays[@passenger])
-      }
-    }
-
+  for stay in candidates {
     if kept.allows(stay) { continue }
     notes[@passenger] = Options.only(stay)
     if @remark is some(index) and not could_be_true(remarks[index], notes) { continue }

@@ -118,6 +118,7 @@ fn may_count(link: Link, people: Size, speaker: Passenger, notes: [Options]) -> 
 
   var fewest = 0, most = 0
   for other, theirs in notes {
+    // In any journey that the notes allow, the true count so far lies between the two bounds.
     invariant every stays: List<Stay> {
       if admit(notes, stays) {
         mine = stays[speaker]

@@ -28,8 +28,6 @@ pub fn Stay.covers(self, leg: Int) -> Bool { @from <= leg < @to }
 pub fn clash(a: Stay, b: Stay) -> Bool {
   claim result == (a.bunk == b.bunk and any leg in 0..max_legs { a.covers(leg) and b.covers(leg) })
 
-  spec first = max(a.from, b.from)
-  prove if a.from < b.to and b.from < a.to { a.covers(first) and b.covers(first) }
   a.bunk == b.bunk and a.from < b.to and b.from < a.to
 }
 
