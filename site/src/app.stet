@@ -8,10 +8,10 @@ import ./address
 import ./game
 import ./hinting
 import ./pen
+import ./views/departures { Departures }
 import ./views/grid { Grid }
 import ./views/help { Help }
 import ./views/hint_card { HintCard }
-import ./views/departures { Departures }
 import ./views/passengers { Passengers }
 import ./views/preview { Preview }
 import ./views/solution { SolutionButton }
