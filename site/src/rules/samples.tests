@@ -1,4 +1,5 @@
 // Values that the tests of several modules share.
+import random { Rng }
 import ./board { Board }
 import ./puzzle { Puzzle }
 import ./remark { Remark }
@@ -47,4 +48,26 @@ pub fn board_with(stays: [Stay]) -> Board {
   var board = Board(small_train)
   for passenger, stay in stays { board.draw(passenger, stay) }
   board
+}
+
+// Every bar that could be drawn on this train.
+pub fn all_stays(train: Train) -> List<Stay> {
+  var stays = List<Stay>()
+  for bunk in train.bunks() {
+    for to in 1..=train.legs {
+      for from in 0..to { stays.push(Stay { bunk, from, to }) }
+    }
+  }
+
+  stays
+}
+
+pub fn random_journey(train: Train, edit rng: Rng) -> List<Stay> {
+  choices = all_stays(train)
+  var board = Board(train)
+  while board.drawn_count() < train.passengers {
+    board.draw(rng.below(train.passengers), choices[rng.below(choices.size)])
+  }
+
+  board.bars.filter_map(bar => bar)
 }

@@ -1,4 +1,9 @@
+import random
 import ../rules/remark { Memory }
+import ../rules/samples { random_journey }
+import ../rules/stay { Train }
+import ./crossing { Service, Ticket }
+import ./reader { Reading, readings }
 import ./sample_crossing { small_crossing }
 
 fn worded(memory: Memory) -> Text {
@@ -56,4 +61,55 @@ test "counts are exact" {
     .starts_with("“In all, I shared my compartment with one person.” Exactly one person had")
   expect worded(:counted(:had_bunk_earlier, 3))
     .starts_with("“Three different people had used my bunk before me.")
+}
+
+// Everything that the generator might have this passenger remember, whether it's true or not.
+fn possible_memories(train: Train, speaker: Int) -> List<Memory> {
+  var details = List<Detail>()
+  for leg in 0..train.legs {
+    details.extend([:boarded_at(leg), :left_at(leg + 1), :rode(leg + 1), :saw(leg), :missed(leg)])
+  }
+
+  for tier in 0..train.tiers { details.push(:on_tier(tier)) }
+  for compartment in 0..train.compartments { details.push(:in_compartment(compartment)) }
+  var memories = details.map(detail => Memory.own(detail))
+  for other in 0..train.passengers {
+    if other != speaker {
+      memories.append(Link.all.map(link => Memory.named(link, other)))
+    }
+  }
+
+  for link in [Link.overhead, :underneath, :roommate, :had_bunk_earlier] {
+    for people in 0..train.passengers { memories.push(:counted(link, people)) }
+  }
+
+  memories
+}
+
+// False remarks matter too. Words that said less than their remark would leave a second answer.
+test "a quote and its exact meaning are true of just the journeys that their remark is" {
+  set_time_limit(120s)
+  crossing = Crossing(Ticket { service: Service.all[each(0..4)], number: 1 })
+  var rng = random.new(1)
+  for _ in 0..50 {
+    stays = random_journey(crossing.train(), edit rng)
+    for speaker in 0..stays.size {
+      known = readings(crossing, stays, speaker)
+      for memory in possible_memories(crossing.train(), speaker) {
+        remark = Remark { speaker, memory }
+        expect known.get(quote(crossing, remark))
+          == Reading { meaning: meaning(crossing, remark), is_true: remark.is_true_of(stays) }
+      }
+    }
+  }
+}
+
+test "every quote of a real crossing reads as true of its hidden journey" {
+  set_time_limit(120s)
+  crossing = Crossing(Ticket { service: Service.all[each(0..4)], number: each(1..9) })
+  for remark in crossing.puzzle.remarks {
+    known = readings(crossing, crossing.puzzle.journey, remark.speaker)
+    expect known.get(quote(crossing, remark))
+      == Reading { meaning: meaning(crossing, remark), is_true: true }
+  }
 }
