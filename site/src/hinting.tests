@@ -50,6 +50,16 @@ test "a hint clears away a bar that has since been drawn in its way" {
   expect whereabouts(tab) == ["Magician: lower 2, Brume to Ember"]
 }
 
+test "a hint about a wrong bar stays until the player changes that bar" {
+  tab = open_tab("/")
+  draw(tab, "Violinist", 0, 0, 2)
+  tab.click("Hint")
+  draw(tab, "Nurse", 2, 0, 1)
+  expect tab.is_visible("Your bar for the violinist can’t be right.")
+  draw(tab, "Violinist", 1, 0, 1)
+  expect tab.count(css(".hint")) == 0
+}
+
 test "a hint doesn't follow the player to another crossing" {
   tab = open_tab("/")
   tab.press("h")

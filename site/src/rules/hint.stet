@@ -10,6 +10,14 @@ pub type Advice = draw(Stay) | erase(Stay)
 
 pub data Goal { passenger: Passenger, advice: Advice }
 
+// Whether this journey has the bar that's to be drawn, or lacks the one that's to be erased.
+spec fn Goal.is_true_of(self, stays: [Stay]) -> Bool {
+  match @advice {
+    :draw(stay) => stays.get(@passenger) == stay
+    :erase(stay) => stays.get(@passenger) != stay
+  }
+}
+
 // What one step left open for one passenger. `needs_free_bunk` is true if the remark would have
 // left more, were it not for the people who are in the way.
 pub data Finding { step: Step, before: Options, after: Options, needs_free_bunk: Bool }
@@ -169,8 +177,25 @@ fn retrace(puzzle: Puzzle, take notes: Notes, steps: [Step]) -> List<Finding> {
 }
 
 // The player may have drawn more since the hint was given. Any bar that's now in the way of the
-// right one has to be wrong, so it goes.
+// right one has to be wrong, so it goes. A wrong bar that they've since moved is left alone.
 pub fn Hint.follow(self, edit board: Board) {
+  // The advised bar is drawn, whatever was in its way, or it's erased.
+  claim match @goal.advice {
+    :draw(stay) => if (old board).train.fits(stay) { board.bars[@goal.passenger] == stay }
+    :erase(stay) => if (old board).bars[@goal.passenger] == stay {
+      board.bars[@goal.passenger] is none
+    }
+  }
+
+  // Good advice never costs the player a true bar, however the board has changed since.
+  claim every stays: List<Stay> {
+    if board.train.is_journey(stays) and @goal.is_true_of(stays) {
+      every passenger, stay in stays {
+        if (old board).bars[passenger] == stay { board.bars[passenger] == stay }
+      }
+    }
+  }
+
   // Nobody else's bar is lost unless it's in the way.
   claim every other, bar in old board.bars {
     if other != @goal.passenger and board.bars[other] != bar {
@@ -178,6 +203,7 @@ pub fn Hint.follow(self, edit board: Board) {
     }
   }
 
+  if @is_followed(board) { return }
   board.erase(@goal.passenger)
   :draw(stay) = @goal.advice else return
   for other in 0..board.bars.size {

@@ -19,6 +19,13 @@ test "a wrong bar is pointed out before anything else" {
   expect hint.remarks().has(3)
 }
 
+test "an old hint to erase a bar spares it once it has been put right" {
+  hint = next_hint(small_puzzle(), board_with([lower(0, 0, 1)])) else panic("there's no hint")
+  var board = board_with(small_journey()[..1])
+  hint.follow(edit board)
+  expect board == board_with(small_journey()[..1])
+}
+
 test "a solved puzzle has no hint" {
   expect next_hint(small_puzzle(), board_with(small_journey())) is none
 }
