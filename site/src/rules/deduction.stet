@@ -18,9 +18,15 @@ pub spec fn agree(remarks: [Remark], stays: [Stay]) -> Bool {
 // bunk holds one person at a time.
 pub data Step { passenger: Passenger, remark: Size? }
 
+pub spec fn Step.remark_holds(self, remarks: [Remark], stays: [Stay]) -> Bool {
+  if @remark is some(index) and index < remarks.size { remarks[index].is_true_of(stays) }
+}
+
 pub fn blank_notes(train: Train) -> Notes {
   claim every stays: List<Stay> {
-    if train.is_journey(stays) { admit(result, stays) }
+    if stays.size == train.passengers and every stay in stays { train.fits(stay) } {
+      admit(result, stays)
+    }
   }
 
   List.filled(train.passengers, Options.anywhere_on(train))
@@ -47,7 +53,9 @@ fn free_stays(passenger: Passenger, notes: [Options]) -> List<Stay> {
 pub fn Step.survivors(self, remarks: [Remark], candidates: [Stay], take notes: Notes) -> Options {
   require @passenger < notes.size
   claim every stays: List<Stay> {
-    if agree(remarks, stays) and admit(old notes, stays) and candidates.has(stays[@passenger]) {
+    if @remark_holds(remarks, stays)
+        and admit(old notes, stays)
+        and candidates.has(stays[@passenger]) {
       result.allows(stays[@passenger])
     }
   }
@@ -65,8 +73,11 @@ pub fn Step.survivors(self, remarks: [Remark], candidates: [Stay], take notes: N
 
 // Returns whether anything was crossed out.
 pub fn Step.apply(self, remarks: [Remark], edit notes: Notes) -> Bool {
+  // A step relies on no remark but its own.
   claim every stays: List<Stay> {
-    if agree(remarks, stays) and admit(old notes, stays) { admit(notes, stays) }
+    if @remark_holds(remarks, stays) and never_clash(stays) and admit(old notes, stays) {
+      admit(notes, stays)
+    }
   }
 
   kept = @survivors(remarks, free_stays(@passenger, notes), notes)

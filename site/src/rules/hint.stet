@@ -1,6 +1,6 @@
 // A hint is a short line of reasoning, from the bars that are right to one that's missing or wrong.
 import ./board { Board }
-import ./deduction { Step }
+import ./deduction { Step, never_clash }
 import ./options { Notes, Options, admit }
 import ./puzzle { Puzzle }
 import ./remark { Remark }
@@ -21,6 +21,14 @@ spec fn Goal.is_true_of(self, stays: [Stay]) -> Bool {
 // What one step left open for one passenger. `needs_free_bunk` is true if the remark would have
 // left more, were it not for the people who are in the way.
 pub data Finding { step: Step, before: Options, after: Options, needs_free_bunk: Bool }
+
+spec fn Finding.grounds_hold(self, remarks: [Remark], stays: [Stay]) -> Bool {
+  @step.remark_holds(remarks, stays) and (never_clash(stays) or not @needs_free_bunk)
+}
+
+spec fn Finding.is_true_of(self, stays: [Stay]) -> Bool {
+  stays.get(@step.passenger) is some(stay) and @after.allows(stay)
+}
 
 // For a wrong bar, `objection` is the last step, which turns that bar down.
 pub data Hint { goal: Goal, findings: List<Finding>, objection: Step? }
@@ -50,6 +58,24 @@ spec fn is_good_advice(goal: Goal, puzzle: Puzzle, board: Board) -> Bool {
   }
 }
 
+// All that a hint takes for granted: everyone is somewhere on the train, and those whom the player
+// has drawn rightly are where they're drawn. People may clash, and any remark may be false.
+spec fn is_conceivable(stays: [Stay], puzzle: Puzzle, board: Board) -> Bool {
+  stays.size == puzzle.journey.size and every passenger, stay in stays {
+    truth = puzzle.journey[passenger]
+    puzzle.train.fits(stay) and (stay == truth or board.bars.get(passenger) != some(some(truth)))
+  }
+}
+
+// Whether each finding is true here, if what it quotes and the findings before it are.
+spec fn each_follows(findings: [Finding], remarks: [Remark], stays: [Stay]) -> Bool {
+  every at, finding in findings {
+    if finding.grounds_hold(remarks, stays) and are_true(findings[..at], stays) {
+      finding.is_true_of(stays)
+    }
+  }
+}
+
 // Returns none once the puzzle is solved.
 pub fn next_hint(puzzle: Puzzle, board: Board) -> Hint? {
   require board.train == puzzle.train
@@ -57,6 +83,13 @@ pub fn next_hint(puzzle: Puzzle, board: Board) -> Hint? {
   // A hint never leads anyone astray, in its advice or in any step on the way there.
   claim if result is some(hint) { is_good_advice(hint.goal, puzzle, board) }
   claim if result is some(hint) { are_true(hint.findings, puzzle.journey) }
+
+  // No step relies on more than it quotes.
+  claim every stays: List<Stay> {
+    if result is some(hint) and is_conceivable(stays, puzzle, board) {
+      each_follows(hint.findings, puzzle.remarks, stays)
+    }
+  }
 
   known = trusted_notes(puzzle, board)
   (goal, steps) = try argue(puzzle.remarks, known, goals(puzzle, board))
@@ -84,6 +117,9 @@ fn goals(puzzle: Puzzle, board: Board) -> List<Goal> {
 fn trusted_notes(puzzle: Puzzle, board: Board) -> Notes {
   require board.train == puzzle.train
   claim admit(result, puzzle.journey)
+  claim every stays: List<Stay> {
+    if is_conceivable(stays, puzzle, board) { admit(result, stays) }
+  }
 
   var notes = deduction.blank_notes(puzzle.train)
   for passenger, stay in puzzle.journey {
@@ -154,22 +190,31 @@ fn after_steps(remarks: [Remark], take notes: Notes, steps: [Step]) -> Notes {
 }
 
 spec fn are_true(findings: [Finding], journey: [Stay]) -> Bool {
-  every finding in findings {
-    journey.get(finding.step.passenger) is some(stay) and finding.after.allows(stay)
-  }
+  every finding in findings { finding.is_true_of(journey) }
 }
 
 fn retrace(puzzle: Puzzle, take notes: Notes, steps: [Step]) -> List<Finding> {
   proved require admit(notes, puzzle.journey)
   claim are_true(result, puzzle.journey)
+  claim every stays: List<Stay> {
+    if admit(old notes, stays) { each_follows(result, puzzle.remarks, stays) }
+  }
 
   var findings = List<Finding>()
   for step in steps {
+    invariant every stays: List<Stay> {
+      if admit(old notes, stays) and are_true(findings, stays) { admit(notes, stays) }
+    }
+
+    invariant every stays: List<Stay> {
+      if admit(old notes, stays) { each_follows(findings, puzzle.remarks, stays) }
+    }
+
     before = notes[step.passenger]
     by_remark_alone = step.survivors(puzzle.remarks, before.stays(), copy notes)
     _ = step.apply(puzzle.remarks, edit notes)
     after = notes[step.passenger]
-    needs_free_bunk = after.count() < by_remark_alone.count()
+    needs_free_bunk = not after.includes(by_remark_alone)
     findings.push(Finding { step, before, after, needs_free_bunk })
   }
 

@@ -16,6 +16,16 @@ pub fn Options.allows(self, stay: Stay) -> Bool {
 
 pub fn Options.count(self) -> Int { @bunks.size + @boardings.size + @leavings.size }
 
+pub fn Options.includes(self, other: Options) -> Bool {
+  claim every stay: Stay {
+    if result and other.allows(stay) { @allows(stay) }
+  }
+
+  other.bunks.all(bunk => @bunks.has(bunk))
+    and other.boardings.all(station => @boardings.has(station))
+    and other.leavings.all(station => @leavings.has(station))
+}
+
 // Whether the notes leave this whole journey possible.
 pub spec fn admit(notes: [Options], stays: [Stay]) -> Bool {
   notes.size == stays.size and every i, stay in stays { notes[i].allows(stay) }
