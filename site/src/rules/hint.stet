@@ -33,21 +33,41 @@ spec fn Finding.is_true_of(self, stays: [Stay]) -> Bool {
 // For a wrong bar, `objection` is the last step, which turns that bar down.
 pub data Hint { goal: Goal, findings: List<Finding>, objection: Step? }
 
+spec fn Hint.uses_remark(self, index: Size) -> Bool {
+  (@objection is some(last) and last.remark == index)
+    or any finding in @findings { finding.step.remark == index }
+}
+
 // The remarks that the hint rests on, in the order that it uses them.
 pub fn Hint.remarks(self) -> List<Size> {
-  var steps = @findings.map(finding => finding.step)
-  if @objection is some(last) { steps.push(last) }
+  claim every index: Size { result.has(index) == @uses_remark(index) }
+
   var used = List<Size>()
-  for step in steps {
-    if step.remark is some(index) and not used.has(index) { used.push(index) }
+  for finding in @findings {
+    if finding.step.remark is some(index) and not used.has(index) { used.push(index) }
   }
 
+  if @objection?.remark is some(index) and not used.has(index) { used.push(index) }
   used
 }
 
 pub fn Hint.needs_free_bunk(self) -> Bool {
   @findings.any(finding => finding.needs_free_bunk)
     or (@objection is some(last) and last.remark is none)
+}
+
+// Whether everything in the hint's first list is true of these stays.
+spec fn Hint.quotes_hold(self, remarks: [Remark], stays: [Stay]) -> Bool {
+  (never_clash(stays) or not @needs_free_bunk()) and every index: Size {
+    if @uses_remark(index) and index < remarks.size { remarks[index].is_true_of(stays) }
+  }
+}
+
+// An objection quotes either a remark or the rule of the bunks, and never both.
+spec fn objection_holds(objection: Step?, remarks: [Remark], stays: [Stay]) -> Bool {
+  if objection is some(last) {
+    last.remark_holds(remarks, stays) and (never_clash(stays) or last.remark is not none)
+  }
 }
 
 spec fn is_good_advice(goal: Goal, puzzle: Puzzle, board: Board) -> Bool {
@@ -76,6 +96,14 @@ spec fn each_follows(findings: [Finding], remarks: [Remark], stays: [Stay]) -> B
   }
 }
 
+// Whether "Talk me through it" has no gap, from its first step to its advice.
+spec fn Hint.is_sound(self, remarks: [Remark], stays: [Stay]) -> Bool {
+  each_follows(@findings, remarks, stays)
+    and if are_true(@findings, stays) and objection_holds(@objection, remarks, stays) {
+      @goal.is_true_of(stays)
+    }
+}
+
 // Returns none once the puzzle is solved.
 pub fn next_hint(puzzle: Puzzle, board: Board) -> Hint? {
   require board.train == puzzle.train
@@ -87,15 +115,47 @@ pub fn next_hint(puzzle: Puzzle, board: Board) -> Hint? {
   // No step relies on more than it quotes.
   claim every stays: List<Stay> {
     if result is some(hint) and is_conceivable(stays, puzzle, board) {
-      each_follows(hint.findings, puzzle.remarks, stays)
+      hint.is_sound(puzzle.remarks, stays)
     }
   }
 
-  known = trusted_notes(puzzle, board)
-  (goal, steps) = try argue(puzzle.remarks, known, goals(puzzle, board))
-  needed = without_detours(puzzle.remarks, known, goal, steps)
-  objection = goal.objection(puzzle.remarks, after_steps(puzzle.remarks, known, needed))
-  Hint { goal, findings: retrace(puzzle, known, needed), objection }
+  // What the hint lists at first is enough for all its findings, and for its advice.
+  claim every stays: List<Stay> {
+    if result is some(hint)
+        and is_conceivable(stays, puzzle, board)
+        and hint.quotes_hold(puzzle.remarks, stays) {
+      are_true(hint.findings, stays) and hint.goal.is_true_of(stays)
+    }
+  }
+
+  var notes = trusted_notes(puzzle, board)
+  (goal, steps) = try argue(puzzle.remarks, notes, goals(puzzle, board))
+  needed = without_detours(puzzle.remarks, notes, goal, steps)
+  findings = retrace(puzzle, edit notes, needed)
+
+  // The search for steps needn't be trusted, since this checks where they lead.
+  if not goal.is_met(puzzle.remarks, notes) { panic("a hint's steps fall short of its advice") }
+  found = Hint { goal, findings, objection: goal.objection(puzzle.remarks, notes) }
+  prove every stays: List<Stay> {
+    if each_follows(found.findings, puzzle.remarks, stays)
+        and found.quotes_hold(puzzle.remarks, stays) {
+      are_true(found.findings, stays)
+    }
+  } by {
+    findings_chain(found.findings, puzzle.remarks, stays)
+  }
+
+  found
+}
+
+proof fn findings_chain(findings: [Finding], remarks: [Remark], stays: [Stay]) {
+  require each_follows(findings, remarks, stays)
+  require every finding in findings { finding.grounds_hold(remarks, stays) }
+  claim are_true(findings, stays)
+
+  if findings.size > 0 {
+    findings_chain(findings[..findings.size - 1], remarks, stays)
+  }
 }
 
 // Wrong bars come first, since they may be in the way of the right ones.
@@ -138,13 +198,20 @@ fn Goal.is_met(self, remarks: [Remark], notes: Notes) -> Bool {
 
 // The plainest step that would cross out the bar that's to be erased, if there's one yet.
 fn Goal.objection(self, remarks: [Remark], take notes: Notes) -> Step? {
+  claim every stays: List<Stay> {
+    if result is not none and admit(old notes, stays) and objection_holds(result, remarks, stays) {
+      @is_true_of(stays)
+    }
+  }
+
   :erase(stay) = @advice else return none
   notes[@passenger] = Options.only(stay)
-
-  // Every step checks that the bunk is free, so that goes first, or a remark would get the blame.
-  steps = [Step { passenger: @passenger, remark: none }] + deduction.all_steps(remarks, notes.size)
-  for step in steps {
-    if step.passenger == @passenger and step.apply(remarks, edit notes) { return step }
+  bunk_rule = Step { passenger: @passenger, remark: none }
+  _ = bunk_rule.apply(remarks, edit notes)
+  if not notes[@passenger].allows(stay) { return bunk_rule }
+  for step in deduction.all_steps(remarks, notes.size) {
+    if step.passenger != @passenger { continue }
+    if not step.survivors(remarks, [stay], copy notes).allows(stay) { return step }
   }
 
   none
@@ -193,11 +260,16 @@ spec fn are_true(findings: [Finding], journey: [Stay]) -> Bool {
   every finding in findings { finding.is_true_of(journey) }
 }
 
-fn retrace(puzzle: Puzzle, take notes: Notes, steps: [Step]) -> List<Finding> {
+fn retrace(puzzle: Puzzle, edit notes: Notes, steps: [Step]) -> List<Finding> {
   proved require admit(notes, puzzle.journey)
   claim are_true(result, puzzle.journey)
   claim every stays: List<Stay> {
     if admit(old notes, stays) { each_follows(result, puzzle.remarks, stays) }
+  }
+
+  // The findings leave out nothing that the notes have gained.
+  claim every stays: List<Stay> {
+    if admit(old notes, stays) and are_true(result, stays) { admit(notes, stays) }
   }
 
   var findings = List<Finding>()
