@@ -71,3 +71,15 @@ pub fn random_journey(train: Train, edit rng: Rng) -> List<Stay> {
 
   board.bars.filter_map(bar => bar)
 }
+
+// A game in progress, with some bars right, some in the wrong bunk, some anywhere and some missing.
+pub fn scribbled_board(puzzle: Puzzle, edit rng: Rng) -> Board {
+  var board = Board(puzzle.train)
+  for passenger, guess in random_journey(puzzle.train, edit rng) {
+    truth = puzzle.journey[passenger]
+    bars = [truth, Stay { ..truth, bunk: guess.bunk }, guess]
+    if bars.get(rng.below(5)) is some(bar) { board.draw(passenger, bar) }
+  }
+
+  board
+}

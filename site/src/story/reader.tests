@@ -261,3 +261,41 @@ fn learn_counts(edit known: Readings, me: Berth, others: [Berth]) {
     )
   }
 }
+
+// Whether a hint's conclusion about this person leaves them this berth. It panics at any words that
+// the reader doesn't know.
+pub fn conclusion_allows(sentence: Str, character: Character, berth: Berth) -> Bool {
+  plain = sentence.replace("So, given who’s in the way,", "So")
+  news = plain.strip_prefix("So the {character.name} ")?.strip_suffix(".")
+    else panic("this isn't about the {character.name}: {sentence}")
+  clauses = news.replace(", boarded ", " and boarded ").split_text(" and ").list()
+  clauses.all(clause => clause_allows(clause, berth))
+}
+
+pub fn clause_allows(clause: Str, berth: Berth) -> Bool {
+  bunk = "{berth.tier} {berth.door}"
+  if clause.strip_prefix("had one of the ")?.strip_suffix(" bunks") is some(tiers) {
+    return lists(tiers, berth.tier)
+  }
+
+  if clause.strip_prefix("was in compartment ") is some(doors) {
+    return lists(doors, "{berth.door}")
+  }
+
+  if clause.strip_prefix("was in ") is some(bunks) { return lists(bunks, bunk) }
+  if clause.strip_prefix("wasn’t in ") is some(bunks) { return not lists(bunks, bunk) }
+  if clause.strip_prefix("boarded ") is some(place) { return takes_in(place, berth.boarded) }
+  if clause.strip_prefix("left ") is some(place) { return takes_in(place, berth.left) }
+  panic("unknown words: {clause}")
+}
+
+fn takes_in(place: Str, station: Str) -> Bool {
+  if place.strip_prefix("at ") is some(stations) { return lists(stations, station) }
+  ["somewhere", "from", first, "to", last] =
+    place.split(' ').list() else panic("unknown words: {place}")
+  first <= station <= last
+}
+
+fn lists(choices: Str, wanted: Str) -> Bool {
+  choices.replace(" or ", ", ").split_text(", ").list().has(wanted)
+}

@@ -1,6 +1,11 @@
+import random
+import ../rules/board { Board }
 import ../rules/deduction { Step }
+import ../rules/hint { Hint }
 import ../rules/options { Options }
-import ../rules/samples { small_train }
+import ../rules/samples { all_stays, scribbled_board, small_train }
+import ./crossing { Service, Ticket }
+import ./reader { Berth, clause_allows, conclusion_allows }
 import ./sample_crossing { small_crossing }
 
 fn rows(numbers: [Int]) -> Text {
@@ -32,4 +37,70 @@ test "a conclusion leaves out what didn't change" {
 
   expect conclusion(small_crossing(), finding)
     == "So, given who’s in the way, the judge boarded at Corvo and left at Dorn or Elsk."
+}
+
+// Every way to choose at least one of the items.
+fn selections<T: Copy>(items: [T]) -> List<List<T>> {
+  var found = List<List<T>>()
+  for item in items {
+    longer = found.map(chosen => [item] + chosen)
+    found.append(longer)
+    found.push([item])
+  }
+
+  found
+}
+
+test "the words for any bunks or stations read back as just those" {
+  crossing = Crossing(Ticket { service: Service.all[each(0..4)], number: 1 })
+  bars = all_stays(crossing.train()).map(stay => (stay, Berth(crossing, stay)))
+  open = Options.anywhere_on(crossing.train())
+  for bunks in selections(open.bunks) {
+    words = which_bunks(crossing, bunks)
+    for (stay, berth) in bars { expect clause_allows(words, berth) == bunks.has(stay.bunk) }
+  }
+
+  for stations in selections(open.boardings) + selections(open.leavings) {
+    words = which_stations(crossing, stations)
+    for (stay, berth) in bars {
+      expect clause_allows("boarded {words}", berth) == stations.has(stay.from)
+      expect clause_allows("left {words}", berth) == stations.has(stay.to)
+    }
+  }
+}
+
+// Starts from the player's true bars, and crosses out whatever each conclusion's words rule out.
+fn read_along(crossing: Crossing, board: Board, offered: Hint) {
+  journey = crossing.puzzle.journey
+  anywhere = all_stays(crossing.train())
+  var open = List.filled(journey.size, anywhere)
+  for passenger, stay in journey {
+    if board.bars[passenger] == stay { open[passenger] = [stay] }
+  }
+
+  for finding in offered.findings {
+    (who, words) = (finding.step.passenger, conclusion(crossing, finding))
+    open[who].retain(stay => conclusion_allows(words, crossing.cast[who], Berth(crossing, stay)))
+    expect open[who].has(journey[who])
+    expect open[who] == anywhere.filter(stay => finding.after.allows(stay))
+    expect words.contains("given who’s in the way") == finding.needs_free_bunk
+  }
+
+  if offered.goal.advice is :draw(stay) { expect open[offered.goal.passenger] == [stay] }
+}
+
+test "a hint's conclusions are true as worded, and leave only the bar that it advises" {
+  set_time_limit(120s)
+  crossing = Crossing(Ticket { service: Service.all[each(0..4)], number: each(1..9) })
+  var rng = random.new(crossing.ticket.number)
+  for start in [Board(crossing.train()), scribbled_board(crossing.puzzle, edit rng)] {
+    var board = copy start
+    for _ in 0..2 * board.bars.size {
+      offered = hint.next_hint(crossing.puzzle, board) else break
+      read_along(crossing, board, offered)
+      offered.follow(edit board)
+    }
+
+    expect board.solves(crossing.puzzle)
+  }
 }
