@@ -5,7 +5,9 @@
 //   1 lower 1  [ violinist          ]
 //   2 upper 2  [ nurse              ][ detective         ]
 //   3 lower 2             [ magician                     ]
-import test_tabs { BrowserTab, css }
+import test_tabs { BrowserTab, css, open_tab }
+import ./rules/board { Board }
+import ./story/crossing { Crossing }
 
 pub fn cell(row: Int, leg: Int) -> Text { css("#cell-{row}-{leg}") }
 
@@ -14,6 +16,18 @@ pub fn draw(tab: BrowserTab, who: Str, row: Int, first_leg: Int, last_leg: Int) 
   tab.click(who)
   tab.press_in(cell(row, first_leg), "enter")
   tab.press_in(cell(row, last_leg), "enter")
+}
+
+// Opens any crossing by its link, and draws these bars on it.
+pub fn open_game(played: Crossing, drawn: Board) -> BrowserTab {
+  tab = open_tab("/?train={played.ticket.service.name}&no={played.ticket.number}")
+  for passenger, bar in drawn.bars {
+    stay = bar else continue
+    row = played.train().bunks().find(stay.bunk) else panic("the train has no such bunk")
+    draw(tab, played.cast[passenger].title, row, stay.from, stay.to - 1)
+  }
+
+  tab
 }
 
 pub fn solve(tab: BrowserTab) {

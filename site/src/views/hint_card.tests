@@ -1,0 +1,97 @@
+// What a hint relies on is proved in rules/hint.stet. These check that the card prints just that.
+import random
+import test_tabs { BrowserTab, css, open_tab }
+import ../playing { draw, open_game }
+import ../rules/samples { scribbled_board }
+import ../story/crossing { Crossing, Service, Ticket }
+
+with test_tabs
+
+const bunk_rule = "No bunk holds two people at once."
+
+test "a hint that needs the rule of the bunks lists it, and each step quotes its own remark" {
+  tab = open_tab("/")
+  draw(tab, "Magician", 3, 1, 3)
+  tab.click("Hint")
+  remarks: List<Text> = [
+    "Detective: “I rode two legs, and felt every mile.”",
+    "Detective: “I boarded just as the violinist left.”",
+    "Violinist: “I rode two legs, and felt every mile.”",
+    "Violinist: “I could hear the magician through the wall, level with my ear, shushing a rabbit.”",
+  ]
+  expect tab.texts(css(".cited")) == remarks + [Text(bunk_rule)]
+  tab.click("Talk me through it")
+  expect tab.texts(css(".cited")) == remarks
+  expect tab.texts(css(".conclusion"))[2..] == [
+    "So, given who’s in the way, the violinist wasn’t in lower 2, boarded at Ansk and left at Cray.",
+    "So the violinist was in lower 1.",
+  ]
+}
+
+fn citation(played: Crossing, index: Size?) -> Text {
+  remark = played.puzzle.remarks[index else return bunk_rule]
+  "{played.cast[remark.speaker].title}: {wording.quote(played, remark)}"
+}
+
+fn check_first_list(tab: BrowserTab, played: Crossing, offered: Hint) {
+  who = played.cast[offered.goal.passenger].name
+  heading = match offered.goal.advice {
+    :draw(_) => "You can work out the {who}."
+    :erase(_) => "Your bar for the {who} can’t be right."
+  }
+
+  var listed = offered.remarks().map(index => citation(played, index))
+  if offered.needs_free_bunk() { listed.push(bunk_rule) }
+  expect tab.texts(css(".hint h2")) == [heading]
+  expect tab.texts(css(".hint li p")) == listed
+  expect tab.texts(css(".hinted .quote"))
+    == offered.remarks().sorted().map(index => wording.quote(played, played.puzzle.remarks[index]))
+}
+
+fn check_steps(tab: BrowserTab, played: Crossing, offered: Hint) {
+  var lines = List<Text>()
+  for finding in offered.findings {
+    lines.extend([citation(played, finding.step.remark), reasons.conclusion(played, finding)])
+  }
+
+  if offered.objection is some(last) {
+    lines.extend([citation(played, last.remark), "Your bar doesn’t fit that."])
+  }
+
+  expect tab.texts(css(".hint li p")) == lines
+}
+
+test "every hint of a whole game quotes what each of its steps relies on" {
+  set_time_limit(180s)
+  var seen = List<Hint>()
+  for service in Service.all {
+    played = Crossing(Ticket { service, number: 2 })
+    var rng = random.new(6)
+    var board = scribbled_board(played.puzzle, edit rng)
+    tab = open_game(played, board)
+    for _ in 0..2 * board.bars.size {
+      offered = hint.next_hint(played.puzzle, board) else break
+      tab.click("Hint")
+      check_first_list(tab, played, offered)
+      tab.click("Talk me through it")
+      check_steps(tab, played, offered)
+      tab.click(if offered.goal.advice is :draw(_) { "Draw that bar" } else { "Erase that bar" })
+      offered.follow(edit board)
+      seen.push(offered)
+    }
+
+    expect tab.is_visible("Solved. The berth list is whole again.")
+    tab.close()
+  }
+
+  // Between them, the games have to show each kind of hint.
+  expect seen.any(offered => not offered.needs_free_bunk())
+  expect seen.any(offered => offered.findings.any(finding => finding.step.remark is none))
+  expect seen.any(
+    offered => offered.findings.any(
+      finding => finding.needs_free_bunk and finding.step.remark is not none
+    )
+  )
+  expect seen.any(offered => offered.objection is some(last) and last.remark is none)
+  expect seen.any(offered => offered.objection?.remark is not none and offered.remarks().size > 1)
+}
