@@ -50,6 +50,7 @@ pub fn Board.draw(edit self, passenger: Passenger, stay: Stay) {
 
 pub fn Board.erase(edit self, passenger: Passenger) {
   require passenger < @bars.size
+  claim @bars == (old @bars).with_item_at(passenger, none)
 
   @bars[passenger] = none
 }

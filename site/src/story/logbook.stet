@@ -1,5 +1,6 @@
 // What's remembered between visits.
 import json { Json }
+import ../rules/board { Board }
 import ../rules/sheet { Mark, Sheet }
 import ../rules/stay { Stay }
 import ./crossing { Crossing, Number, Service, Ticket }
@@ -24,9 +25,24 @@ pub Logbook is Json
 
 // Saved bars are drawn again one at a time, so any that break the rules are left out.
 pub fn Entry.sheet(self) -> Sheet {
+  // Bars that came from a board on this train all come back.
+  claim every drawn: Board {
+    if drawn.train == @ticket.service.train and drawn.bars == @bars { result.board == drawn }
+  }
+
+  claim result.marks == @marks
+
   train = @ticket.service.train
   var paper = Sheet(train)
   for passenger, bar in @bars {
+    invariant every drawn: Board {
+      if drawn.train == train and drawn.bars == @bars {
+        every other, redrawn in paper.board.bars {
+          if other < passenger { redrawn == drawn.bars[other] } else { redrawn is none }
+        }
+      }
+    }
+
     if passenger < train.passengers and bar is some(stay) { paper.board.draw(passenger, stay) }
   }
 
@@ -46,12 +62,31 @@ pub fn Logbook.entry(self, ticket: Ticket) -> Entry {
   @entries.first_where(entry => entry.ticket == ticket) else Entry { ticket }
 }
 
+spec fn Logbook.differs_only_at(self, changed: Ticket, before: Logbook) -> Bool {
+  @last == before.last
+    and every ticket: Ticket { ticket == changed or @entry(ticket) == before.entry(ticket) }
+}
+
 fn Logbook.put(edit self, take entry: Entry) {
+  claim @entry((old entry).ticket) == old entry
+  claim @differs_only_at((old entry).ticket, old self)
+
   @entries.retain(other => other.ticket != entry.ticket)
   @entries.push(entry)
 }
 
 pub fn Logbook.record(edit self, played: Crossing, paper: Sheet) {
+  spec before = (old self).entry(played.ticket)
+  claim @entry(played.ticket) == Entry {
+    ticket: played.ticket,
+    bars: paper.board.bars,
+    marks: paper.marks,
+    had_help: before.had_help,
+    was_solved: before.was_solved or paper.board.solves(played.puzzle),
+  }
+
+  claim @differs_only_at(played.ticket, old self)
+
   entry = @entry(played.ticket)
   was_solved = entry.was_solved or paper.board.solves(played.puzzle)
   @put(Entry { ..entry, bars: paper.board.bars, marks: paper.marks, was_solved })
@@ -59,6 +94,10 @@ pub fn Logbook.record(edit self, played: Crossing, paper: Sheet) {
 
 // Help that comes after a crossing has been solved doesn't take its star away.
 pub fn Logbook.note_help(edit self, ticket: Ticket) {
+  spec before = (old self).entry(ticket)
+  claim @entry(ticket) == Entry { ..before, had_help: before.had_help or not before.was_solved }
+  claim @differs_only_at(ticket, old self)
+
   entry = @entry(ticket)
   if not entry.was_solved { @put(Entry { ..entry, had_help: true }) }
 }
