@@ -48,13 +48,13 @@ pub view Carriage(train: Train, distance: F64, children: view()) {
       <rect x={x + 6} y="176" width="20" height="44" rx="10" fill="#ffd98a"/>
     }
     for compartment in 0..train.compartments {
-      <g transform="translate({compartment_left(train, compartment)} {ceiling})">
+      <g class="room" transform="translate({compartment_left(train, compartment)} {ceiling})">
         <Room number={compartment + 1}/>
       </g>
     }
     for row, bunk in train.bunks() key row {
       (x, y) = bunk_corner(train, bunk)
-      <g transform="translate({x} {y})"><Bed/></g>
+      <g class="bed" transform="translate({x} {y})"><Bed/></g>
     }
     children()
   </g>
