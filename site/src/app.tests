@@ -35,6 +35,16 @@ test "a drag draws a bar over just the cells that it crossed" {
   expect 0.0 < 2.0 * first.width - bar.width < 8.0
 }
 
+test "a drag finds its cells on a grid that has more rows than legs" {
+  set_time_limit(120s)
+  tab = open_tab("/?train=grand&no=1")
+  tab.point_at(cell(7, 2), 10.0, 10.0)
+  tab.pointer_down()
+  tab.point_at(cell(7, 5), 10.0, 10.0)
+  tab.pointer_up()
+  expect whereabouts(tab) == ["Astronomer: middle 3, Corvo to Galt"]
+}
+
 test "a bar can be resized and carried, whoever was selected" {
   tab = open_tab("/")
   drag(tab, (0, 0.5), (0, 1.5))

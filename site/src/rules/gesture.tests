@@ -13,6 +13,7 @@ test "a drag draws in either direction, and stops at someone else's bar" {
   expect dragged([], 1, 0.5, 2) == (1, lower(0, 1, 3))
   expect dragged([], 3, 0.5, 0) == (1, lower(0, 0, 4))
   expect dragged([lower(0, 2, 3)], 0, 0.5, 3) == (1, lower(0, 0, 2))
+  expect dragged([lower(0, 0, 1)], 3, 0.5, 0) == (1, lower(0, 1, 4))
 }
 
 test "a bar is resized by its ends, and carried by its middle as far as the edge" {
