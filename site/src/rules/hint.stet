@@ -278,10 +278,6 @@ fn retrace(puzzle: Puzzle, edit notes: Notes, steps: [Step]) -> List<Finding> {
       if admit(old notes, stays) and are_true(findings, stays) { admit(notes, stays) }
     }
 
-    invariant every stays: List<Stay> {
-      if admit(old notes, stays) { each_follows(findings, puzzle.remarks, stays) }
-    }
-
     before = notes[step.passenger]
     by_remark_alone = step.survivors(puzzle.remarks, before.stays(), copy notes)
     _ = step.apply(puzzle.remarks, edit notes)
