@@ -4,10 +4,10 @@ A logic puzzle on a sleeper train. The attendant has lost the berth list, and yo
 
 It's a web page of HTML and SVG, written in Stet. Stet's pages are experimental, and this one has been tried only in Chromium.
 
-    stet run --watch    # serves the page, and needs Node 22.15 or later
-    stet test           # some tests need Chromium
+    stet run --watch       # serves the page, and needs Node 22.15 or later
+    stet test --scripts    # the script and some tests need Chromium
     stet prove
-    stet release        # writes the site to site/dist
+    stet release           # writes the site to site/dist
 
 ## Playing
 
@@ -28,19 +28,35 @@ The brief leaves the remarks open, so these are decided here. “Above” and �
 
 ### Proved
 
-- Every puzzle keeps all four rules. In particular, no journey but the hidden one fits its remarks (rules/puzzle.stet). The generator isn't trusted: each puzzle is checked as it's made, and it's that check that's proved.
-- Your own bars always keep rules 1 and 2. A bar is refused only if it's off the train or someone is in the way, and drawing it changes nobody else's (rules/board.stet).
+These are all about values. Each stops short of the English and the screen.
+
+- Every puzzle keeps all four rules. In particular, no journey but the hidden one fits its remarks (rules/puzzle.stet). This rests on a check at run time, below.
+- Your own bars always keep rules 1 and 2. A bar is refused only if it's off the train or someone is in the way, and drawing or erasing it changes nobody else's (rules/board.stet).
 - A grid counts as solved exactly when everyone is drawn and every remark is true of the bars.
 - A tick or a cross is right however you draw the remaining bars.
-- A hint only advises drawing a true bar or erasing a false one, and none of its steps rules out anyone's true stay. Following it removes nobody else's bar unless that's in the way (rules/hint.stet).
+- A hint only advises drawing a true bar or erasing a false one, and none of its steps rules out anyone's true stay (rules/hint.stet).
+- What a hint cites is enough. Each step follows from the steps before it and its own remark, with rule 2 only if the step is marked as needing that. The hint's first list is enough for all its steps and its advice. Both take for granted the true bars that you had drawn when you asked, and the advice rests on a check at run time, below.
+- Following a hint draws or erases the advised bar. It removes nobody else's unless that's in the way, and never a true one, whatever you've drawn since.
+- The logbook gives back the bars and marks that were recorded in it, and recording one crossing changes no other. Help counts against a crossing only if it's noted before the first solve, and a solve is never forgotten (story/logbook.stet). Keeping the logbook in the browser, and noting help when it's given, are only tested.
+
+### Checked at run time
+
+The two searches aren't trusted. Their answers are checked on every call, and it's the checks that are proved. A failed check would panic, and not show something false.
+
+- Each invented puzzle is checked to have true remarks that settle it.
+- Each hint's steps are checked to reach its advice.
 
 ### Only tested
 
-- What makes each kind of remark true (rules/remark.stet), on which all those proofs rest, and that the English of the remarks and hints says the same.
-- That the generator always comes up with a puzzle, and the same one for the same ticket. Small puzzles are also compared with a search of every journey.
-- That there's always a hint until you've won, and that the remarks that it quotes are enough for its conclusions.
+- What makes each kind of remark true (rules/remark.stet), on which those proofs rest, and that its English says the same. story/reader.tests is a separate model that judges a sentence from the grid's labels alone. It reads every kind of quote and exact meaning on random journeys on each train, and the cards of real pages.
+- That a hint's conclusions, as worded, rule out just what its steps do. The same reader follows them through whole games.
+- That the hint card prints what the hint cites, in its first list and at each step, through a game on each train.
+- That the generator always comes up with a puzzle. Small puzzles are also compared with a search of every journey.
+- That a link keeps its meaning. The bunks, stations, sights, cast and remarks are pinned for 50 crossings of each train.
+- That there's always a hint until you've won.
 - That ticks and crosses do appear, at the latest when the grid is full.
-- Everything on the screen: gestures, keys, undo, saving, addresses, the carriage and the film.
+- That the carriage rocks, and is still when the film is paused, at a station or with reduced motion. Page tests hold CSS animations still, so test/rocking.mjs watches the built page in Chromium.
+- Everything else on the screen: gestures, keys, undo, saving, addresses, and who is in which bunk in the film.
 
 ## The code
 
@@ -54,6 +70,6 @@ It's all in site/src, with each file's tests and styles beside it.
 | app.stet, views/ | The page |
 | art/ | The SVG people, carriage and scenery |
 
-A link or a saved grid names its puzzle only by train and number. So a change to the generator, or to the hints by which it grades puzzles, changes what they refer to. A test in story/crossing.tests watches for that.
+A link or a saved grid names its puzzle only by train and number. So a change to the generator, or to the hints by which it grades puzzles, changes what they refer to. The tests in story/crossing.tests watch for that. Rewording a remark is safe for links, but story/reader.tests has to learn the new sentence.
 
 Of Stet's parts, the page uses the look, icons, dialog, tooltips, shortcuts and extra/undo. It leaves out extra/data_table, since the grid is a surface on which bars span columns, and has no records to sort or filter. It leaves out extra/sortable, which reorders rows, where these bars are resized and placed freely.
