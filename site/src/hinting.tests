@@ -60,6 +60,15 @@ test "a hint about a wrong bar stays until the player changes that bar" {
   expect tab.count(css(".hint")) == 0
 }
 
+test "a hint goes when the bar that it builds on does" {
+  tab = open_tab("/")
+  draw(tab, "Magician", 3, 1, 3)
+  tab.click("Hint")
+  expect tab.is_visible("You can work out the violinist.")
+  tab.click("Clear the grid")
+  expect tab.count(css(".hint")) == 0
+}
+
 test "a hint doesn't follow the player to another crossing" {
   tab = open_tab("/")
   tab.press("h")
