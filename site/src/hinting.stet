@@ -8,7 +8,7 @@ pub var is_explained = false
 
 // A hint stays while the player works on it, and goes once they've done what it says.
 task retire_hint {
-  run while @offered is some(current) and current.is_followed(game.written.board)
+  run while @offered is some(current) and not current.applies_to(game.written.board)
 
   dismiss()
 }

@@ -128,6 +128,15 @@ pub fn next_hint(puzzle: Puzzle, board: Board) -> Hint? {
     }
   }
 
+  // Both stay true as the player draws on, since a hint applies only to boards that give it all
+  // that it takes for granted.
+  claim if result is some(hint) { hint.applies_to(board) }
+  claim every later: Board, stays: List<Stay> {
+    if result is some(hint) and later.train == board.train and hint.applies_to(later) {
+      if is_conceivable(stays, puzzle, later) { is_conceivable(stays, puzzle, board) }
+    }
+  }
+
   var notes = trusted_notes(puzzle, board)
   (goal, steps) = try argue(puzzle.remarks, notes, goals(puzzle, board))
   needed = without_detours(puzzle.remarks, notes, goal, steps)
@@ -326,7 +335,10 @@ pub fn Hint.follow(self, edit board: Board) {
   board.draw(@goal.passenger, stay)
 }
 
-pub fn Hint.is_followed(self, board: Board) -> Bool {
+// Whether the hint can stay on show beside this board.
+pub fn Hint.applies_to(self, board: Board) -> Bool { not @is_followed(board) }
+
+fn Hint.is_followed(self, board: Board) -> Bool {
   match @goal.advice {
     :draw(stay) => board.bars[@goal.passenger] == stay
     :erase(stay) => board.bars[@goal.passenger] != stay
