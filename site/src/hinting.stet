@@ -6,7 +6,8 @@ import ./rules/hint { Hint }
 pub var offered: Hint? = none
 pub var is_explained = false
 
-// A hint stays while the player works on it, and goes once they've done what it says.
+// A hint stays while the player works on it. It goes once they've done what it says, or taken away
+// a bar that it started from.
 task retire_hint {
   run while @offered is some(current) and not current.applies_to(game.written.board)
 

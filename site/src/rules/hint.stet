@@ -30,8 +30,9 @@ spec fn Finding.is_true_of(self, stays: [Stay]) -> Bool {
   stays.get(@step.passenger) is some(stay) and @after.allows(stay)
 }
 
-// For a wrong bar, `objection` is the last step, which turns that bar down.
-pub data Hint { goal: Goal, findings: List<Finding>, objection: Step? }
+// `given` has the player's true bars, by passenger, which are where the reasoning starts. For a
+// wrong bar, `objection` is the last step, which turns that bar down.
+pub data Hint { goal: Goal, given: List<Stay?>, findings: List<Finding>, objection: Step? }
 
 spec fn Hint.uses_remark(self, index: Size) -> Bool {
   (@objection is some(last) and last.remark == index)
@@ -144,7 +145,8 @@ pub fn next_hint(puzzle: Puzzle, board: Board) -> Hint? {
 
   // The search for steps needn't be trusted, since this checks where they lead.
   if not goal.is_met(puzzle.remarks, notes) { panic("a hint's steps fall short of its advice") }
-  found = Hint { goal, findings, objection: goal.objection(puzzle.remarks, notes) }
+  given = true_bars(puzzle, board)
+  found = Hint { goal, given, findings, objection: goal.objection(puzzle.remarks, notes) }
   prove every stays: List<Stay> {
     if each_follows(found.findings, puzzle.remarks, stays)
         and found.quotes_hold(puzzle.remarks, stays) {
@@ -181,6 +183,17 @@ fn goals(puzzle: Puzzle, board: Board) -> List<Goal> {
   }
 
   if wrong.is_empty() { missing } else { wrong }
+}
+
+fn true_bars(puzzle: Puzzle, board: Board) -> List<Stay?> {
+  require board.train == puzzle.train
+
+  var bars = List<Stay?>()
+  for passenger, bar in board.bars {
+    bars.push(if bar == puzzle.journey[passenger] { bar } else { none })
+  }
+
+  bars
 }
 
 fn trusted_notes(puzzle: Puzzle, board: Board) -> Notes {
@@ -336,7 +349,10 @@ pub fn Hint.follow(self, edit board: Board) {
 }
 
 // Whether the hint can stay on show beside this board.
-pub fn Hint.applies_to(self, board: Board) -> Bool { not @is_followed(board) }
+pub fn Hint.applies_to(self, board: Board) -> Bool {
+  not @is_followed(board)
+    and every passenger, bar in @given { bar is none or board.bars.get(passenger) == some(bar) }
+}
 
 fn Hint.is_followed(self, board: Board) -> Bool {
   match @goal.advice {
