@@ -1,4 +1,5 @@
-import test_tabs { css, open_tab }
+import random { Rng }
+import test_tabs { BrowserTab, css, open_tab }
 import ./playing { cell, draw, whereabouts }
 
 with test_tabs
@@ -45,4 +46,68 @@ test "the game can be played when nothing can be saved" {
   tab.set_storage_full(true)
   draw(tab, "Nurse", 2, 0, 1)
   expect whereabouts(tab) == ["Nurse: upper 2, Ansk to Cray"]
+}
+
+// A tab, with the grid that it should show, and those that its Undo and Redo should lead to.
+data Player {
+  tab: BrowserTab,
+  number: Int = 1,
+  grid: List<Text> = [],
+  past: List<List<Text>> = [],
+  future: List<List<Text>> = [],
+}
+
+type Move = draw | clear | undo | redo | hint | choose
+
+fn Player.make(edit self, move: Move, edit rng: Rng) {
+  match move {
+    :draw | :clear => {
+      if move == :clear and not @grid.is_empty() {
+        @tab.click("Clear the grid")
+      } else {
+        @tab.press("n")
+        @tab.press_in(cell(rng.below(4), rng.below(4)), "enter")
+      }
+
+      if whereabouts(@tab) == @grid { return }
+      @past.push(replace(edit @grid, whereabouts(@tab)))
+      @future = []
+    }
+    :undo => {
+      @tab.press("ctrl+z")
+      if @past.pop() is some(earlier) { @future.push(replace(edit @grid, earlier)) }
+    }
+    :redo => {
+      @tab.press("ctrl+shift+z")
+      if @future.pop() is some(later) { @past.push(replace(edit @grid, later)) }
+    }
+    :hint => @tab.press("h")
+    :choose => {
+      number = rng.between(1, 2)
+      @tab.click("Milk Train No. {@number}")
+      @tab.click(css(".ticket[href='?train=local&no={number}']"))
+      if number != @number { self = Player { tab: @tab, number, grid: whereabouts(@tab) } }
+    }
+  }
+}
+
+test "a tab can undo all its work, until it leaves the crossing or another tab changes its grid" {
+  set_time_limit(120s)
+  var rng = random.new(each(0..6))
+  var players =
+    List.filled_by(2, index => Player { tab: open_tab("/?train=local&no=1&tab={index}") })
+  for _ in 0..50 {
+    (mover, move) = (rng.below(2), Move.all[rng.below(Move.all.size)])
+    players[mover].make(move, edit rng)
+    (active, idle) = (copy players[mover], copy players[1 - mover])
+    if idle.number == active.number and idle.grid != active.grid {
+      players[1 - mover] = Player { tab: idle.tab, number: idle.number, grid: active.grid }
+    }
+
+    for player in players {
+      expect whereabouts(player.tab) == player.grid
+      expect player.tab.is_disabled("Undo") == player.past.is_empty()
+      expect player.tab.is_disabled("Redo") == player.future.is_empty()
+    }
+  }
 }
