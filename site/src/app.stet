@@ -23,8 +23,11 @@ task follow_address {
   restart on router.url
 
   if address.current_ticket() is some(ticket) {
-    pen.reset()
-    hinting.dismiss()
+    if ticket != game.ticket {
+      pen.reset()
+      hinting.dismiss()
+    }
+
     game.open(ticket)
   } else {
     router.replace(address.link(game.ticket))

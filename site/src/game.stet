@@ -6,25 +6,33 @@ import ./rules/sheet { Sheet }
 import ./story/crossing { Crossing, Ticket }
 import ./story/logbook { Logbook }
 
-// Undo mustn't wipe out what another tab has drawn.
-live store = storage.slot("logbook", Logbook {}, on.outside_change: @history.clear())
+live store = storage.slot("logbook", Logbook {}, on.outside_change: drop_stale_history())
 
 pub live book = @store.value
 pub var ticket: Ticket = address.current_ticket() else @book.last
 pub var history = undo.History<Sheet>.new()
 
+// The sheet that the history leads up to.
+var last_saved: Sheet? = none
+
 pub live current = Crossing(@ticket)
 pub live written = @book.entry(@ticket).sheet()
 pub live is_solved = @written.board.solves(@current.puzzle)
 
+// Undo mustn't wipe out what another tab has written on this sheet.
+fn drop_stale_history() {
+  if @last_saved != @written { @history.clear() }
+}
+
 pub fn open(chosen: Ticket) {
+  if chosen != @ticket { @history.clear() }
   @ticket = chosen
-  @history.clear()
   @store.change(saved => saved.last = chosen)
 }
 
 fn save(paper: Sheet) {
   played = @current
+  @last_saved = paper
   @store.change(saved => saved.record(played, paper))
 }
 
