@@ -54,3 +54,18 @@ test "marks are put away while their passenger has a bar" {
   tab.press("e")
   expect tab.texts(css(".mark")) == ["D"]
 }
+
+test "the pencil leaves marks that are put away alone, and says why" {
+  tab = open_tab("/")
+  tab.focus(cell(0, 0))
+  for key in ["p", "enter", "p"] { tab.press(key) }
+  draw(tab, "Detective", 3, 0, 1)
+  tab.focus(cell(0, 0))
+  for key in ["p", "enter", "right", "enter"] { tab.press(key) }
+  status = tab.texts(css(".standing p"))
+
+  tab.press("e")
+  expect tab.texts(css("#cell-0-0 .mark")) == ["D"] and tab.count(css(".mark")) == 1
+  expect status == ["Pencil: the detective has a bar. Erase it first, or pick someone else."]
+  expect tab.is_visible("Pencil: mark the cells where the detective might have been.")
+}
