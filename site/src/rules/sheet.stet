@@ -10,14 +10,26 @@ pub data Sheet { board: Board, marks: List<Mark> }
 
 pub fn Sheet.new(train: Train) -> Sheet { Sheet { board: Board(train), marks: [] } }
 
+// Whether the only marks that have come or gone are this passenger's, and weren't put away.
+spec fn Sheet.keeps_other_marks(self, before: Sheet, passenger: Passenger) -> Bool {
+  every mark: Mark {
+    @marks.has(mark) == before.marks.has(mark)
+      or (mark.passenger == passenger and before.board.bars.get(passenger) is not some(some(_)))
+  }
+}
+
 // Rubs out a passenger's bar, or if they have none, their marks.
 pub fn Sheet.erase(edit self, passenger: Passenger) {
+  claim @keeps_other_marks(old self, passenger)
+
   if @board.bars[passenger] is none { @marks.retain(mark => mark.passenger != passenger) }
   @board.erase(passenger)
 }
 
 // Marks every cell in the rectangle between two corners, or unmarks them if `from` was marked.
 pub fn Sheet.pencil(edit self, passenger: Passenger, from: Cell, to: Cell) {
+  claim @keeps_other_marks(old self, passenger) and @board == old @board
+
   cells = rectangle(@board.train, from, to)
   was_marked = @marks.has(Mark { passenger, cell: from })
   @marks.retain(mark => mark.passenger != passenger or not cells.has(mark.cell))
