@@ -55,6 +55,8 @@ pub fn Board.erase(edit self, passenger: Passenger) {
   @bars[passenger] = none
 }
 
+pub fn Board.has_bar(self, passenger: Passenger) -> Bool { @bars.get(passenger) is some(some(_)) }
+
 pub fn Board.drawn_count(self) -> Int { @bars.count(bar => bar is not none) }
 
 // Whether every bar that has been drawn is part of this journey.

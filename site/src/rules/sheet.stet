@@ -27,9 +27,11 @@ pub fn Sheet.erase(edit self, passenger: Passenger) {
 }
 
 // Marks every cell in the rectangle between two corners, or unmarks them if `from` was marked.
+// Does nothing while the passenger's marks are put away.
 pub fn Sheet.pencil(edit self, passenger: Passenger, from: Cell, to: Cell) {
   claim @keeps_other_marks(old self, passenger) and @board == old @board
 
+  if @board.has_bar(passenger) { return }
   cells = rectangle(@board.train, from, to)
   was_marked = @marks.has(Mark { passenger, cell: from })
   @marks.retain(mark => mark.passenger != passenger or not cells.has(mark.cell))

@@ -10,14 +10,17 @@ live broken =
 live message = {
   drawn = game.written.board.drawn_count()
   tally = "{drawn} of {game.current.cast.size} drawn"
+  who = names.person(game.current, pen.selected)
   if game.is_solved {
     if game.book.entry(game.ticket).had_help {
       "Solved. The berth list is whole again."
     } else {
       "★ Solved unaided. The berth list is whole again."
     }
+  } else if pen.is_pencil and game.written.board.has_bar(pen.selected) {
+    "Pencil: {who} has a bar. Erase it first, or pick someone else."
   } else if pen.is_pencil {
-    "Pencil: mark the cells where {names.person(game.current, pen.selected)} might have been."
+    "Pencil: mark the cells where {who} might have been."
   } else if drawn == 0 {
     "Pick a passenger, then drag along a bunk’s row, from where they boarded to where they left."
   } else if @broken > 0 {

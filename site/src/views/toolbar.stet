@@ -87,7 +87,7 @@ view Roster() {
     for passenger, character in game.current.cast key passenger {
       <button
         class="plain"
-        class.drawn={game.written.board.bars.get(passenger) is some(some(_))}
+        class.drawn={game.written.board.has_bar(passenger)}
         aria-label="Draw the {character.name}"
         aria-pressed={pen.selected == passenger}
         data-tip={character.title}
