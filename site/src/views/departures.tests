@@ -31,6 +31,19 @@ test "a link gives a friend the same puzzle" {
   expect theirs.texts(css(".quote")) == mine.texts(css(".quote"))
 }
 
+test "a crossing that was begun from a friend's link can be found again" {
+  tab = open_tab("/?train=local&no=4077")
+  tab.press_in(cell(0, 0), "enter")
+  begun = whereabouts(tab)
+  tab.click("Milk Train No. 4077")
+  tab.click("Milk Train No. 1, not started")
+  tab.click("Milk Train No. 1")
+  expect tab.texts(css("section:first-of-type .ticket"))
+    == ["1", "2", "3", "4", "5", "6", "7", "8", "4077"]
+  tab.click("Milk Train No. 4077, started")
+  expect begun.size == 1 and whereabouts(tab) == begun
+}
+
 test "an address that names no crossing opens the last one" {
   set_time_limit(120s)
   tab = open_tab("/?train=local&no=3")
