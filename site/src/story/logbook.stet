@@ -107,3 +107,21 @@ pub fn Logbook.next_unsolved(self, service: Service, after: Int) -> Ticket? {
   ticket = Ticket { service, number: try Number.of(after + 1) }
   if @entry(ticket).was_solved { @next_unsolved(service, after + 1) } else { ticket }
 }
+
+const tickets_in_a_row = 8
+
+// The crossings to choose from. Another row appears once those before it have all been solved.
+pub fn Logbook.departures(self, service: Service) -> List<Ticket> {
+  // There's a way back to every grid and every star.
+  claim every ticket: Ticket {
+    if ticket.service == service and @entry(ticket).progress() != :fresh { result.has(ticket) }
+  }
+
+  first_unsolved = @next_unsolved(service, 0)?.number else 1
+  var tickets = List<Ticket>()
+  for place in 1..=first_unsolved.ceil_div(tickets_in_a_row) * tickets_in_a_row {
+    if Number.of(place) is some(number) { tickets.push(Ticket { service, number }) }
+  }
+
+  tickets
+}

@@ -3,9 +3,7 @@ import icons { Icon }
 import widgets/dialog
 import ../address
 import ../game
-import ../story/crossing { Number, Service, Ticket }
-
-const tickets_in_a_row = 8
+import ../story/crossing { Service, Ticket }
 
 pub view Departures(on.close) {
   <dialog.Dialog class="departures paper light" aria-label="Departures" on.close={on.close()}>
@@ -25,20 +23,14 @@ pub view Departures(on.close) {
 }
 
 view ServiceTickets(service: Service, on.choose) {
-  // Another row of tickets appears once those before it have all been solved.
-  live first_unsolved = game.book.next_unsolved(service, 0)?.number else 1
-  live count = @first_unsolved.ceil_div(tickets_in_a_row) * tickets_in_a_row
-
   train = service.train
 
   <section>
     <h3>"{service.title} " <em>{service.grade}</em></h3>
     <p>"{train.passengers} passengers, {train.bunks().size} bunks, {train.legs} legs"</p>
     <div class="tickets">
-      for index in 0..@count {
-        if Number.of(index + 1) is some(number) {
-          <TicketLink ticket={Ticket { service, number }} on.click={on.choose()}/>
-        }
+      for ticket in game.book.departures(service) key ticket.number {
+        <TicketLink ticket={ticket} on.click={on.choose()}/>
       }
     </div>
   </section>
