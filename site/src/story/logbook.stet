@@ -123,5 +123,14 @@ pub fn Logbook.departures(self, service: Service) -> List<Ticket> {
     if Number.of(place) is some(number) { tickets.push(Ticket { service, number }) }
   }
 
-  tickets
+  for at, entry in @entries {
+    invariant every seen in @entries[..at] {
+      if seen.ticket.service == service and seen.progress() != :fresh { tickets.has(seen.ticket) }
+    }
+
+    is_played = entry.ticket.service == service and entry.progress() != :fresh
+    if is_played and not tickets.has(entry.ticket) { tickets.push(entry.ticket) }
+  }
+
+  tickets.sorted_by(ticket => ticket.number)
 }

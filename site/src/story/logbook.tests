@@ -25,6 +25,18 @@ test "a star is kept through later hints and a cleared grid" {
   expect book.next_unsolved(:local, 9999) is none
 }
 
+test "departures are the rows reached so far, and then any others that were played, in order" {
+  solved = [77, 1, 2, 3, 4, 5, 6, 7, 8, 10, 20].map(number => Entry {
+    ticket: Ticket { service: :local, number },
+    was_solved: true,
+  })
+
+  book = Logbook { entries: solved + [Entry { ticket: Ticket { service: :local, number: 30 } }] }
+  expect book.departures(:local).map(ticket => ticket.number)
+    == [1, 2, 3, 4, 5, 6, 7, 8, 9, 10, 11, 12, 13, 14, 15, 16, 20, 77]
+  expect book.departures(:mail).map(ticket => ticket.number) == [1, 2, 3, 4, 5, 6, 7, 8]
+}
+
 test "help before the solve costs the star" {
   var book = Logbook {}
   book.note_help(first)

@@ -15,6 +15,7 @@ p { margin: 0; color: var(--faded-ink); font-size: 0.8rem }
   text-decoration: none;
 }
 
+.ticket.long { grid-column: span 2 }
 .ticket:hover { border-color: var(--ink) }
 .ticket.started { background: linear-gradient(135deg, var(--rule) 50%, #fffaee 50%) }
 .ticket.solved { background: #bfe0c8 }

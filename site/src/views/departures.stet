@@ -41,6 +41,7 @@ view TicketLink(ticket: Ticket, ...a) {
 
   <a
     class="ticket {@progress.name}"
+    class.long={ticket.number >= 100}
     href={address.link(ticket)}
     aria-label="{ticket.title()}, {@progress.label}"
     aria-current={if ticket == game.ticket { "page" }}
