@@ -1,5 +1,6 @@
 import test_tabs { BrowserTab, css, open_tab }
 import ../playing { cell }
+import ../story/crossing { Service }
 
 with test_tabs
 
@@ -21,4 +22,29 @@ test "a cell shows ten pencil marks" {
   }
 
   expect marks_in_sight(tab, 0, 0) == 10
+}
+
+test "any number of marks fits in a cell, on every train, from a phone to a wide screen" {
+  set_time_limit(180s)
+  service = Service.all[each(0..4)]
+  tab = open_tab("/?train={service.name}&no=1")
+  tab.press("p")
+
+  // The first cell gets everyone's mark, and each one after it gets one fewer.
+  everyone = service.train.passengers
+  for passenger in 0..everyone {
+    for place in 0..everyone - passenger { tab.press_in(cell(place / 4, place % 4), "enter") }
+    tab.press("n")
+  }
+
+  for (width, height) in [
+    (320, 568), (390, 844), (740, 360), (900, 700), (1280, 600), (1920, 1080),
+  ] {
+    tab.resize(width, height)
+    for place in 0..everyone {
+      expect marks_in_sight(tab, place / 4, place % 4) == everyone - place
+    }
+
+    expect tab.bounding_boxes(css(".mark")).all(mark => min(mark.width, mark.height) >= 6.0)
+  }
 }
