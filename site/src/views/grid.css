@@ -52,13 +52,21 @@
   .bar span { display: none }
 }
 
-.cell { display: flex; flex-wrap: wrap; place-content: center; gap: 1px; overflow: hidden }
+.cell { display: flex; flex-wrap: wrap; place-content: center; gap: 0; overflow: hidden; container-type: size }
 
+/* In a crowded cell the marks shrink, just enough to fit in one, two or three rows. */
 .mark {
-  width: 1.35em;
+  --letter: clamp(0.5rem, 1vw, 0.75rem);
+  --room: max(
+    min(100cqw / var(--marks), 100cqh),
+    min(200cqw / (var(--marks) + 1), 50cqh),
+    min(300cqw / (var(--marks) + 2), 33cqh)
+  );
+  --size: min(var(--letter) * 1.35, var(--room) - 0.1px);
+  width: var(--size);
   border-radius: 50%;
   background: var(--color);
-  font: 700 clamp(0.5rem, 1vw, 0.75rem) / 1.35 var(--font-sans);
+  font: 700 min(var(--letter), var(--size) * 0.9) / var(--size) var(--font-sans);
   text-align: center;
 }
 

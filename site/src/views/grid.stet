@@ -94,6 +94,7 @@ view CellButton(cell: Cell, ...button) {
   <button
     class="cell plain"
     class.floor={cell.bunk.tier == 0}
+    style.--marks={@marked.size}
     aria-label="{names.stay(game.current, cell.stay())}: {@contents}"
     on.click={tap(event)}
     ...
