@@ -28,6 +28,16 @@ test "a hint that needs the rule of the bunks lists it, and each step quotes its
   ]
 }
 
+test "a step that needs only the rule of the bunks quotes that, and no remark" {
+  tab = open_tab("/?train=mail&no=6")
+  for button in ["Hint", "Talk me through it", "Draw that bar", "Hint", "Talk me through it"] {
+    tab.click(button)
+  }
+
+  expect tab.texts(css(".hint li:last-child p"))
+    == [bunk_rule, "So, given who’s in the way, the beekeeper boarded at Ansk and left at Belva."]
+}
+
 fn citation(played: Crossing, index: Size?) -> Text {
   remark = played.puzzle.remarks[index else return bunk_rule]
   "{played.cast[remark.speaker].title}: {wording.quote(played, remark)}"
