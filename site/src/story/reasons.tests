@@ -4,6 +4,7 @@ import ../rules/deduction { Step }
 import ../rules/hint { Hint }
 import ../rules/options { Options }
 import ../rules/samples { all_stays, scribbled_board, small_train }
+import ../rules/stay { Stay, clash }
 import ./crossing { Service, Ticket }
 import ./reader { Berth, clause_allows, conclusion_allows }
 import ./sample_crossing { small_crossing }
@@ -69,6 +70,11 @@ test "the words for any bunks or stations read back as just those" {
   }
 }
 
+// Whether nobody else is sure to be in the way of this stay, given what's open to each of them.
+fn may_be_free(who: Int, stay: Stay, open: [List<Stay>]) -> Bool {
+  every other, theirs in open { other == who or theirs.any(bar => not clash(stay, bar)) }
+}
+
 // Starts from the player's true bars, and crosses out whatever each conclusion's words rule out.
 fn read_along(crossing: Crossing, board: Board, offered: Hint) {
   journey = crossing.puzzle.journey
@@ -80,10 +86,14 @@ fn read_along(crossing: Crossing, board: Board, offered: Hint) {
 
   for finding in offered.findings {
     (who, words) = (finding.step.passenger, conclusion(crossing, finding))
+    free = open[who].filter(stay => may_be_free(who, stay, open))
     open[who].retain(stay => conclusion_allows(words, crossing.cast[who], Berth(crossing, stay)))
     expect open[who].has(journey[who])
     expect open[who] == anywhere.filter(stay => finding.after.allows(stay))
     expect words.contains("given who’s in the way") == finding.needs_free_bunk
+
+    // A step quotes a remark just when it rules out more than the rule of the bunks would.
+    expect (finding.step.remark is not none) == free.any(stay => not open[who].has(stay))
   }
 
   if offered.goal.advice is :draw(stay) { expect open[offered.goal.passenger] == [stay] }
