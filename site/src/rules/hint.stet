@@ -141,7 +141,8 @@ pub fn next_hint(puzzle: Puzzle, board: Board) -> Hint? {
   var notes = trusted_notes(puzzle, board)
   (goal, steps) = try argue(puzzle.remarks, notes, goals(puzzle, board))
   needed = without_detours(puzzle.remarks, notes, goal, steps)
-  findings = retrace(puzzle, edit notes, needed)
+  plainest = without_idle_remarks(puzzle.remarks, notes, needed)
+  findings = retrace(puzzle, edit notes, plainest)
 
   // The search for steps needn't be trusted, since this checks where they lead.
   if not goal.is_met(puzzle.remarks, notes) { panic("a hint's steps fall short of its advice") }
@@ -268,6 +269,21 @@ fn without_detours(
   for skipped in reverse 0..steps.size {
     shorter = steps[..skipped] + steps[skipped + 1..]
     if goal.is_met(remarks, after_steps(remarks, copy known, shorter)) { steps = shorter }
+  }
+
+  steps
+}
+
+// Every step applies the rule of the bunks too. If that does all its work, its remark is dropped.
+fn without_idle_remarks(
+  remarks: [Remark],
+  take notes: Notes,
+  take steps: List<Step>,
+) -> List<Step> {
+  for edit step in steps {
+    bunk_rule = Step { passenger: step.passenger, remark: none }
+    _ = bunk_rule.apply(remarks, edit notes)
+    if not step.apply(remarks, edit notes) { step = bunk_rule }
   }
 
   steps
