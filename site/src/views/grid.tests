@@ -1,5 +1,5 @@
 import test_tabs { BrowserTab, css, open_tab }
-import ../playing { cell }
+import ../playing { cell, whereabouts }
 import ../story/crossing { Service }
 
 with test_tabs
@@ -47,4 +47,15 @@ test "any number of marks fits in a cell, on every train, from a phone to a wide
 
     expect tab.bounding_boxes(css(".mark")).all(mark => min(mark.width, mark.height) >= 6.0)
   }
+}
+
+test "a drag goes on when the browser cancels an earlier touch" {
+  tab = open_tab("/")
+  tab.finger_down(cell(3, 3), 10.0, 10.0)
+  tab.point_at(cell(1, 0), 10.0, 10.0)
+  tab.pointer_down()
+  tab.cancel_touch()
+  tab.point_at(cell(1, 2), 10.0, 10.0)
+  tab.pointer_up()
+  expect whereabouts(tab) == ["Detective: lower 1, Ansk to Dunlo"]
 }
