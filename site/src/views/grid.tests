@@ -59,3 +59,26 @@ test "a drag goes on when the browser cancels an earlier touch" {
   tab.pointer_up()
   expect whereabouts(tab) == ["Detective: lower 1, Ansk to Dunlo"]
 }
+
+type Ending = rests | lifts | is_canceled
+
+test "only the latest pointer draws, whatever an earlier one does and whenever it does it" {
+  set_time_limit(120s)
+  (ending, at_leg) = (Ending.all[each(0..3)], each(0, 2))
+  tab = open_tab("/")
+  tab.finger_down(cell(3, 3), 10.0, 10.0)
+  for leg in 0..3 {
+    tab.point_at(cell(1, leg), 10.0, 10.0)
+    if leg == 0 { tab.pointer_down() }
+    if leg != at_leg { continue }
+    tab.finger_move(cell(2, 1), 10.0, 10.0)
+    match ending {
+      :rests => {}
+      :lifts => tab.finger_up()
+      :is_canceled => tab.cancel_touch()
+    }
+  }
+
+  tab.pointer_up()
+  expect whereabouts(tab) == ["Detective: lower 1, Ansk to Dunlo"] and tab.is_enabled("Undo")
+}
