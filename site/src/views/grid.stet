@@ -49,7 +49,7 @@ pub view Grid() {
     on.pointerdown={press(event)}
     on.pointermove={move(event)}
     on.pointerup={if @pointer == event.id { pen.release() }}
-    on.pointercancel={pen.cancel()}
+    on.pointercancel={if @pointer == event.id { pen.cancel() }}
     on.keydown.up.prevent={move_cursor(-1, 0)}
     on.keydown.down.prevent={move_cursor(1, 0)}
     on.keydown.left.prevent={move_cursor(0, -1)}
