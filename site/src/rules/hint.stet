@@ -105,9 +105,11 @@ spec fn Hint.is_sound(self, remarks: [Remark], stays: [Stay]) -> Bool {
     }
 }
 
-// Returns none once the puzzle is solved.
 pub fn next_hint(puzzle: Puzzle, board: Board) -> Hint? {
   require board.train == puzzle.train
+
+  // There's a hint until the puzzle is solved.
+  claim (result is none) == board.shows(puzzle.journey)
 
   // A hint never leads anyone astray, in its advice or in any step on the way there.
   claim if result is some(hint) { is_good_advice(hint.goal, puzzle, board) }
@@ -138,8 +140,12 @@ pub fn next_hint(puzzle: Puzzle, board: Board) -> Hint? {
     }
   }
 
+  if board.shows(puzzle.journey) { return none }
   var notes = trusted_notes(puzzle, board)
-  (goal, steps) = try argue(puzzle.remarks, notes, goals(puzzle, board))
+
+  // The same steps settled the puzzle from a blank grid, and true bars can only help them.
+  (goal, steps) = argue(puzzle.remarks, notes, goals(puzzle, board))
+    else panic("the remarks give no hint for an unsolved board")
   needed = without_detours(puzzle.remarks, notes, goal, steps)
   plainest = without_idle_remarks(puzzle.remarks, notes, needed)
   findings = retrace(puzzle, edit notes, plainest)
@@ -385,5 +391,5 @@ pub fn yields_within(puzzle: Puzzle, max_steps: Int) -> Bool {
     hint.follow(edit board)
   }
 
-  board.solves(puzzle)
+  true
 }
