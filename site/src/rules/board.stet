@@ -101,6 +101,15 @@ pub fn Board.verdict(self, remark: Remark) -> Verdict {
     }
   }
 
+  // Any remark but a count gets one or the other once those whom it mentions are drawn.
+  claim if @has_bar(remark.speaker) {
+    match remark.memory {
+      :own(_) => result != :open
+      :named(_, other) => result != :open or not @has_bar(other)
+      :counted(_, _) => true
+    }
+  }
+
   if not could_be_true(remark, @notes()) { return :broken }
   if @confirms(remark) { :kept } else { :open }
 }

@@ -60,9 +60,7 @@ pub fn Options.settled(self) -> Stay? {
 }
 
 pub fn Options.stays(self) -> List<Stay> {
-  claim every stay: Stay {
-    if @allows(stay) { result.has(stay) }
-  }
+  claim every stay: Stay { result.has(stay) == @allows(stay) }
 
   var stays = List<Stay>()
   for bunk in @bunks {
