@@ -114,7 +114,9 @@ const tickets_in_a_row = 8
 pub fn Logbook.departures(self, service: Service) -> List<Ticket> {
   // There's a way back to every grid and every star.
   claim every ticket: Ticket {
-    if ticket.service == service and @entry(ticket).progress() != :fresh { result.has(ticket) }
+    saved = @entry(ticket)
+    has_grid = saved.marks.size > 0 or any bar in saved.bars { bar is not none }
+    if ticket.service == service and (has_grid or saved.was_solved) { result.has(ticket) }
   }
 
   first_unsolved = @next_unsolved(service, 0)?.number else 1
