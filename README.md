@@ -12,7 +12,7 @@ It's a web page of HTML and SVG, written in Stet. Stet's pages are experimental,
 ## Playing
 
 - Pick a passenger and drag along a row, or tap their first leg and then their last. Drag a bar's ends to resize it, and its middle to move it. The pencil marks where someone might have been. The **?** button lists the keys.
-- A remark is ticked or crossed once your bars decide it. **Exact meanings** spells each one out.
+- A remark is ticked or crossed once the people in it are drawn, or everyone if it's a count. A cross may come sooner. **Exact meanings** spells each one out.
 - **Hint** quotes the remarks that give you one more bar, or that show why one of yours is wrong. It can then talk you through them, and then draw or erase the bar.
 - **Solution** plays the film early. A crossing that's solved with no hint and no early film earns a star.
 - There are four trains, with 4 to 10 passengers. Each has 9,999 numbered crossings, which are invented in the browser, so the largest can take a second or so to open. A crossing's address gives a friend the same puzzle, and your grids are saved in the browser.

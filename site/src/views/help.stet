@@ -32,7 +32,7 @@ pub view Help(on.close) {
         "The pencil marks where someone might have been. Go over marks again to rub them out."
       </li>
       <li>
-        "A remark gets a tick when your bars make it true, and a cross when they contradict it. One that counts people isn’t ticked until everyone is drawn."
+        "A remark gets a tick or a cross once you’ve drawn the people in it, or everyone if it counts people. A cross may come sooner, but not always."
       </li>
     </ul>
     <h3>"Keys"</h3>
