@@ -9,13 +9,23 @@ It's a web page of HTML and SVG, written in Stet. Stet's pages are experimental,
     stet prove
     stet release           # writes the site to site/dist
 
+## Open questions
+
+The brief doesn't settle these.
+
+- Should a hint name the bars that it builds on? It quotes only remarks, and takes your true bars for granted. Naming them would make it easier to follow among wrong bars, but would give away which ones are right.
+- Should a cross come as soon as a remark is impossible? For now, someone who isn't drawn is supposed to be anywhere, even in a bunk that's full. Earlier crosses would do more of the player's thinking.
+- Should **Clear the grid** ask first? Undo brings the grid back, but not after a reload or a change of crossing.
+- Should the page say so if the saved logbook can't be read? One damaged entry makes it start afresh without a word. The page itself never writes such an entry.
+
 ## Playing
 
-- Pick a passenger and drag along a row, or tap their first leg and then their last. Drag a bar's ends to resize it, and its middle to move it. The pencil marks where someone might have been. The **?** button lists the keys.
+- Pick a passenger and drag along a row, or tap their first leg and then their last. Drag a bar's ends to resize it, and its middle to move it. The pencil marks where someone without a bar might have been. The **?** button lists the keys.
 - A remark is ticked or crossed once the people in it are drawn, or everyone if it's a count. A cross may come sooner. **Exact meanings** spells each one out.
-- **Hint** quotes the remarks that give you one more bar, or that show why one of yours is wrong. It can then talk you through them, and then draw or erase the bar.
+- **Hint** quotes the remarks that give you one more bar, or that show why one of yours is wrong. It can then talk you through them, and then draw or erase the bar. It starts from your true bars, and closes if you move or erase one of those.
 - **Solution** plays the film early. A crossing that's solved with no hint and no early film earns a star.
-- There are four trains, with 4 to 10 passengers. Each has 9,999 numbered crossings, which are invented in the browser, so the largest can take a second or so to open. A crossing's address gives a friend the same puzzle, and your grids are saved in the browser.
+- There are four trains, with 4 to 10 passengers. Each has 9,999 numbered crossings, which are invented in the browser, so the largest can take a second or so to open. A crossing's address gives a friend the same puzzle, and your grids are saved in the browser. **Departures** lists every crossing that you've begun or solved.
+- **Undo** goes back as far as when you opened the crossing, or when another tab last changed its grid.
 
 ## The rules that it keeps
 
@@ -33,30 +43,32 @@ These are all about values. Each stops short of the English and the screen.
 - Every puzzle keeps all four rules. In particular, no journey but the hidden one fits its remarks (rules/puzzle.stet). This rests on a check at run time, below.
 - Your own bars always keep rules 1 and 2. A bar is refused only if it's off the train or someone is in the way, and drawing or erasing it changes nobody else's (rules/board.stet).
 - A grid counts as solved exactly when everyone is drawn and every remark is true of the bars.
-- A tick or a cross is right however you draw the remaining bars.
+- A tick or a cross is right however you draw the remaining bars. Any remark but a count gets one once the people in it are drawn.
+- The pencil and the eraser change only the chosen passenger's marks, and none while that passenger has a bar (rules/sheet.stet).
 - A hint only advises drawing a true bar or erasing a false one, and none of its steps rules out anyone's true stay (rules/hint.stet).
 - What a hint cites is enough. Each step follows from the steps before it and its own remark, with rule 2 only if the step is marked as needing that. The hint's first list is enough for all its steps and its advice. Both take for granted the true bars that you had drawn when you asked, and the advice rests on a check at run time, below.
+- A hint counts as applying only to a grid that still has all those true bars. Closing its card once it doesn't is only tested.
 - Following a hint draws or erases the advised bar. It removes nobody else's unless that's in the way, and never a true one, whatever you've drawn since.
-- The logbook gives back the bars and marks that were recorded in it, and recording one crossing changes no other. Help counts against a crossing only if it's noted before the first solve, and a solve is never forgotten (story/logbook.stet). Keeping the logbook in the browser, and noting help when it's given, are only tested.
+- The logbook gives back the bars and marks that were recorded in it, and recording one crossing changes no other. Help is recorded against a crossing only if it's noted before the first solve, and a solve is never forgotten. Its list of departures has every crossing with a bar, a mark or a solve (story/logbook.stet). Keeping the logbook in the browser, noting help when it's given, and awarding the star are only tested.
 
 ### Checked at run time
 
 The two searches aren't trusted. Their answers are checked on every call, and it's the checks that are proved. A failed check would panic, and not show something false.
 
 - Each invented puzzle is checked to have true remarks that settle it.
-- Each hint's steps are checked to reach its advice.
+- A hint is checked to have been found unless the grid is solved, and its steps to reach its advice.
 
 ### Only tested
 
 - What makes each kind of remark true (rules/remark.stet), on which those proofs rest, and that its English says the same. story/reader.tests is a separate model that judges a sentence from the grid's labels alone. It reads every kind of quote and exact meaning on random journeys on each train, and the cards of real pages.
-- That a hint's conclusions, as worded, rule out just what its steps do. The same reader follows them through whole games.
+- That a hint's conclusions, as worded, rule out just what its steps do, and that a step quotes a remark only if that rules something out. The same reader follows them through whole games.
 - That the hint card prints what the hint cites, in its first list and at each step, through a game on each train.
 - That the generator always comes up with a puzzle. Small puzzles are also compared with a search of every journey.
 - That a link keeps its meaning. The bunks, stations, sights, cast and remarks are pinned for 50 crossings of each train.
-- That there's always a hint until you've won.
-- That ticks and crosses do appear, at the latest when the grid is full.
+- That the search for a hint always finds one.
+- That a count gets its tick or cross, at the latest when the grid is full.
 - That the carriage rocks, and is still when the film is paused, at a station or with reduced motion. Page tests hold CSS animations still, so test/rocking.mjs watches the built page in Chromium.
-- Everything else on the screen: gestures, keys, undo, saving, addresses, and who is in which bunk in the film.
+- Everything else on the screen: gestures, keys, undo in one tab or two, saving, addresses, that pencil marks fit their cells, and who is in which bunk in the film.
 
 ## The code
 
