@@ -14,7 +14,7 @@ pub fn Sheet.new(train: Train) -> Sheet { Sheet { board: Board(train), marks: []
 spec fn Sheet.keeps_other_marks(self, before: Sheet, passenger: Passenger) -> Bool {
   every mark: Mark {
     @marks.has(mark) == before.marks.has(mark)
-      or (mark.passenger == passenger and before.board.bars.get(passenger) is not some(some(_)))
+      or (mark.passenger == passenger and not before.board.has_bar(passenger))
   }
 }
 
