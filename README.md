@@ -9,23 +9,16 @@ It's a web page of HTML and SVG, written in Stet. Stet's pages are experimental,
     stet prove
     stet release           # writes the site to site/dist
 
-## Open questions
-
-The brief doesn't settle these.
-
-- Should a hint name the bars that it builds on? It quotes only remarks, and takes your true bars for granted. Naming them would make it easier to follow among wrong bars, but would give away which ones are right.
-- Should a cross come as soon as a remark is impossible? For now, someone who isn't drawn is supposed to be anywhere, even in a bunk that's full. Earlier crosses would do more of the player's thinking.
-- Should **Clear the grid** ask first? Undo brings the grid back, but not after a reload or a change of crossing.
-- Should the page say so if the saved logbook can't be read? One damaged entry makes it start afresh without a word. The page itself never writes such an entry.
-
 ## Playing
 
 - Pick a passenger and drag along a row, or tap their first leg and then their last. Drag a bar's ends to resize it, and its middle to move it. The pencil marks where someone without a bar might have been. The **?** button lists the keys.
-- A remark is ticked or crossed once the people in it are drawn, or everyone if it's a count. A cross may come sooner. **Exact meanings** spells each one out.
-- **Hint** quotes the remarks that give you one more bar, or that show why one of yours is wrong. It can then talk you through them, and then draw or erase the bar. It starts from your true bars, and closes if you move or erase one of those.
+- A remark is ticked or crossed once the people in it are drawn, or everyone if it's a count. A cross may come sooner, but someone who isn't drawn is supposed to be anywhere, even in a bunk that's full, since earlier crosses would do your thinking. **Exact meanings** spells each one out.
+- **Hint** quotes the remarks that give you one more bar, or that show why one of yours is wrong. It can then talk you through them, and then draw or erase the bar.
+- Before its quotes, a hint names the bars of yours that it builds on, in the order of the passengers' cards. That gives away that they're right, which is fair once you've asked for help. It names no bar without which the same steps would reach the same conclusions and advice.
+- A hint closes when you move or erase a bar that it names, or follow its advice. Moving a bar that it calls wrong counts as following it. Changing any other bar leaves it open.
 - **Solution** plays the film early. A crossing that's solved with no hint and no early film earns a star.
 - There are four trains, with 4 to 10 passengers. Each has 9,999 numbered crossings, which are invented in the browser, so the largest can take a second or so to open. A crossing's address gives a friend the same puzzle, and your grids are saved in the browser. **Departures** lists every crossing that you've begun or solved.
-- **Undo** goes back as far as when you opened the crossing, or when another tab last changed its grid.
+- **Undo** goes back as far as when you opened the crossing, or when another tab last changed its grid. **Clear the grid** doesn't ask first, since Undo brings the grid back.
 
 ## The rules that it keeps
 
