@@ -69,6 +69,23 @@ test "a hint goes when the bar that it builds on does" {
   expect tab.count(css(".hint")) == 0
 }
 
+test "a hint outlasts a true bar that it doesn't build on, but not one that it does" {
+  tab = open_tab("/")
+  draw(tab, "Magician", 3, 1, 3)
+  draw(tab, "Nurse", 2, 0, 1)
+  draw(tab, "Violinist", 1, 0, 1)
+  for button in ["Hint", "Nurse", "Erase the nurse"] { tab.click(button) }
+  expect tab.is_visible("You can work out the detective.")
+  tab.click("Violinist")
+  if each(true, false) {
+    tab.click("Erase the violinist")
+  } else {
+    tab.press_in(cell(0, 0), "enter")
+  }
+
+  expect tab.count(css(".hint")) == 0
+}
+
 test "a hint doesn't follow the player to another crossing" {
   tab = open_tab("/")
   tab.press("h")

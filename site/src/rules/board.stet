@@ -84,7 +84,7 @@ pub fn Board.solves(self, puzzle: Puzzle) -> Bool {
 // What the bars alone say about everyone.
 pub fn Board.notes(self) -> Notes {
   claim every stays: List<Stay> {
-    if @train.is_journey(stays) and @leads_to(stays) { admit(result, stays) }
+    if @leads_to(stays) and every stay in stays { @train.fits(stay) } { admit(result, stays) }
   }
 
   @bars.map(bar => if bar is some(stay) { Options.only(stay) } else { Options.anywhere_on(@train) })

@@ -33,7 +33,7 @@ pub fn blank_notes(train: Train) -> Notes {
 }
 
 // The passenger's possible stays, without those that someone else is sure to be in the way of.
-fn free_stays(passenger: Passenger, notes: [Options]) -> List<Stay> {
+pub fn free_stays(passenger: Passenger, notes: [Options]) -> List<Stay> {
   require passenger < notes.size
   claim every stays: List<Stay> {
     if never_clash(stays) and admit(notes, stays) { result.has(stays[passenger]) }

@@ -30,9 +30,9 @@ spec fn Finding.is_true_of(self, stays: [Stay]) -> Bool {
   stays.get(@step.passenger) is some(stay) and @after.allows(stay)
 }
 
-// `given` has the player's true bars, by passenger, which are where the reasoning starts. For a
-// wrong bar, `objection` is the last step, which turns that bar down.
-pub data Hint { goal: Goal, given: List<Stay?>, findings: List<Finding>, objection: Step? }
+// `given` has those of the player's bars that the reasoning starts from. For a wrong bar,
+// `objection` is the last step, which turns that bar down.
+pub data Hint { goal: Goal, given: Board, findings: List<Finding>, objection: Step? }
 
 spec fn Hint.uses_remark(self, index: Size) -> Bool {
   (@objection is some(last) and last.remark == index)
@@ -79,13 +79,16 @@ spec fn is_good_advice(goal: Goal, puzzle: Puzzle, board: Board) -> Bool {
   }
 }
 
-// All that a hint takes for granted: everyone is somewhere on the train, and those whom the player
-// has drawn rightly are where they're drawn. People may clash, and any remark may be false.
-spec fn is_conceivable(stays: [Stay], puzzle: Puzzle, board: Board) -> Bool {
-  stays.size == puzzle.journey.size and every passenger, stay in stays {
-    truth = puzzle.journey[passenger]
-    puzzle.train.fits(stay) and (stay == truth or board.bars.get(passenger) != some(some(truth)))
+spec fn are_drawn_truly(given: Board, puzzle: Puzzle, board: Board) -> Bool {
+  given.train == puzzle.train and every passenger, bar in given.bars {
+    bar is none or (bar == puzzle.journey[passenger] and board.bars.get(passenger) == some(bar))
   }
+}
+
+// All that a hint takes for granted: everyone is somewhere on the train, and those who have a given
+// bar are where it's drawn. People may clash, and any remark may be false.
+spec fn is_conceivable(stays: [Stay], given: Board) -> Bool {
+  given.leads_to(stays) and every stay in stays { given.train.fits(stay) }
 }
 
 // Whether each finding is true here, if what it quotes and the findings before it are.
@@ -115,17 +118,23 @@ pub fn next_hint(puzzle: Puzzle, board: Board) -> Hint? {
   claim if result is some(hint) { is_good_advice(hint.goal, puzzle, board) }
   claim if result is some(hint) { are_true(hint.findings, puzzle.journey) }
 
-  // No step relies on more than it quotes.
+  // It names only bars that the player has drawn, and that are true.
+  claim if result is some(hint) { are_drawn_truly(hint.given, puzzle, board) }
+
+  // It names none that it could do without.
+  claim if result is some(hint) { hint.fewer_bars(puzzle.remarks) is none }
+
+  // No step relies on more than the named bars and what it quotes.
   claim every stays: List<Stay> {
-    if result is some(hint) and is_conceivable(stays, puzzle, board) {
+    if result is some(hint) and is_conceivable(stays, hint.given) {
       hint.is_sound(puzzle.remarks, stays)
     }
   }
 
-  // What the hint lists at first is enough for all its findings, and for its advice.
+  // The named bars and the first list are enough for all the findings, and for the advice.
   claim every stays: List<Stay> {
     if result is some(hint)
-        and is_conceivable(stays, puzzle, board)
+        and is_conceivable(stays, hint.given)
         and hint.quotes_hold(puzzle.remarks, stays) {
       are_true(hint.findings, stays) and hint.goal.is_true_of(stays)
     }
@@ -134,26 +143,22 @@ pub fn next_hint(puzzle: Puzzle, board: Board) -> Hint? {
   // Both stay true as the player draws on, since a hint applies only to boards that give it all
   // that it takes for granted.
   claim if result is some(hint) { hint.applies_to(board) }
-  claim every later: Board, stays: List<Stay> {
+  claim every later: Board {
     if result is some(hint) and later.train == board.train and hint.applies_to(later) {
-      if is_conceivable(stays, puzzle, later) { is_conceivable(stays, puzzle, board) }
+      are_drawn_truly(hint.given, puzzle, later)
     }
   }
 
-  if board.shows(puzzle.journey) { return none }
-  var notes = trusted_notes(puzzle, board)
+  var found = try hint_from_true_bars(puzzle, board)
+  while found.fewer_bars(puzzle.remarks) is some(fewer) {
+    invariant are_drawn_truly(found.given, puzzle, board)
+    invariant every stays: List<Stay> {
+      if is_conceivable(stays, found.given) { found.is_sound(puzzle.remarks, stays) }
+    }
 
-  // The same steps settled the puzzle from a blank grid, and true bars can only help them.
-  (goal, steps) = argue(puzzle.remarks, notes, goals(puzzle, board))
-    else panic("the remarks give no hint for an unsolved board")
-  needed = without_detours(puzzle.remarks, notes, goal, steps)
-  plainest = without_idle_remarks(puzzle.remarks, notes, needed)
-  findings = retrace(puzzle, edit notes, plainest)
+    found.given = fewer
+  }
 
-  // The search for steps needn't be trusted, since this checks where they lead.
-  if not goal.is_met(puzzle.remarks, notes) { panic("a hint's steps fall short of its advice") }
-  given = true_bars(puzzle, board)
-  found = Hint { goal, given, findings, objection: goal.objection(puzzle.remarks, notes) }
   prove every stays: List<Stay> {
     if each_follows(found.findings, puzzle.remarks, stays)
         and found.quotes_hold(puzzle.remarks, stays) {
@@ -164,6 +169,86 @@ pub fn next_hint(puzzle: Puzzle, board: Board) -> Hint? {
   }
 
   found
+}
+
+// The next hint, with every true bar still given.
+fn hint_from_true_bars(puzzle: Puzzle, board: Board) -> Hint? {
+  require board.train == puzzle.train
+  claim (result is none) == board.shows(puzzle.journey)
+  claim if result is some(hint) {
+    is_good_advice(hint.goal, puzzle, board) and are_true(hint.findings, puzzle.journey)
+  }
+
+  claim if result is some(hint) { are_drawn_truly(hint.given, puzzle, board) }
+  claim every stays: List<Stay> {
+    if result is some(hint) and is_conceivable(stays, hint.given) {
+      hint.is_sound(puzzle.remarks, stays)
+    }
+  }
+
+  if board.shows(puzzle.journey) { return none }
+  given = true_bars(puzzle, board)
+  var notes = given.notes()
+
+  // The same steps settled the puzzle from a blank grid, and true bars can only help them.
+  (goal, steps) = argue(puzzle.remarks, notes, goals(puzzle, board))
+    else panic("the remarks give no hint for an unsolved board")
+  needed = without_detours(puzzle.remarks, notes, goal, steps)
+  plainest = without_idle_remarks(puzzle.remarks, notes, needed)
+  findings = retrace(puzzle, edit notes, plainest)
+
+  // The search for steps needn't be trusted, since this checks where they lead.
+  if not goal.is_met(puzzle.remarks, notes) { panic("a hint's steps fall short of its advice") }
+  Hint { goal, given, findings, objection: goal.objection(puzzle.remarks, notes) }
+}
+
+// The given bars, less the first that the hint can do without. It's none if they're all needed.
+fn Hint.fewer_bars(self, remarks: [Remark]) -> Board? {
+  claim every stays: List<Stay> {
+    if result is some(fewer) and is_conceivable(stays, fewer) { @is_sound(remarks, stays) }
+  }
+
+  for passenger, bar in @given.bars {
+    var fewer = copy @given
+    fewer.erase(passenger)
+    if bar is not none and @follows_from(remarks, fewer.notes()) { return fewer }
+  }
+
+  none
+}
+
+// Whether the same steps lead from these notes to the same findings and advice, on the same
+// grounds.
+fn Hint.follows_from(self, remarks: [Remark], take notes: Notes) -> Bool {
+  claim every stays: List<Stay> {
+    if result and admit(old notes, stays) { @is_sound(remarks, stays) }
+  }
+
+  for at, finding in @findings {
+    invariant every stays: List<Stay> {
+      if admit(old notes, stays) { each_follows(@findings[..at], remarks, stays) }
+    }
+
+    invariant every stays: List<Stay> {
+      if admit(old notes, stays) and are_true(@findings[..at], stays) { admit(notes, stays) }
+    }
+
+    if not finding.follows_from(remarks, notes) { return false }
+    notes[finding.step.passenger] = finding.after
+  }
+
+  @goal.is_met(remarks, notes) and @goal.objection(remarks, notes) == @objection
+}
+
+// A finding that doesn't own up to the rule of the bunks has to do without it.
+fn Finding.follows_from(self, remarks: [Remark], notes: Notes) -> Bool {
+  claim every stays: List<Stay> {
+    if result and admit(notes, stays) and @grounds_hold(remarks, stays) { @is_true_of(stays) }
+  }
+
+  who = @step.passenger
+  candidates = if @needs_free_bunk { deduction.free_stays(who, notes) } else { notes[who].stays() }
+  @after.includes(@step.survivors(remarks, candidates, notes))
 }
 
 proof fn findings_chain(findings: [Finding], remarks: [Remark], stays: [Stay]) {
@@ -192,30 +277,16 @@ fn goals(puzzle: Puzzle, board: Board) -> List<Goal> {
   if wrong.is_empty() { missing } else { wrong }
 }
 
-fn true_bars(puzzle: Puzzle, board: Board) -> List<Stay?> {
+fn true_bars(puzzle: Puzzle, board: Board) -> Board {
   require board.train == puzzle.train
+  claim are_drawn_truly(result, puzzle, board)
 
-  var bars = List<Stay?>()
-  for passenger, bar in board.bars {
-    bars.push(if bar == puzzle.journey[passenger] { bar } else { none })
-  }
-
-  bars
-}
-
-fn trusted_notes(puzzle: Puzzle, board: Board) -> Notes {
-  require board.train == puzzle.train
-  claim admit(result, puzzle.journey)
-  claim every stays: List<Stay> {
-    if is_conceivable(stays, puzzle, board) { admit(result, stays) }
-  }
-
-  var notes = deduction.blank_notes(puzzle.train)
+  var kept = copy board
   for passenger, stay in puzzle.journey {
-    if board.bars[passenger] == stay { notes[passenger] = Options.only(stay) }
+    if board.bars[passenger] != stay { kept.erase(passenger) }
   }
 
-  notes
+  kept
 }
 
 fn Goal.is_met(self, remarks: [Remark], notes: Notes) -> Bool {
@@ -372,8 +443,9 @@ pub fn Hint.follow(self, edit board: Board) {
 
 // Whether the hint can stay on show beside this board.
 pub fn Hint.applies_to(self, board: Board) -> Bool {
-  not @is_followed(board)
-    and every passenger, bar in @given { bar is none or board.bars.get(passenger) == some(bar) }
+  not @is_followed(board) and every passenger, bar in @given.bars {
+    bar is none or board.bars.get(passenger) == some(bar)
+  }
 }
 
 fn Hint.is_followed(self, board: Board) -> Bool {
@@ -386,7 +458,7 @@ fn Hint.is_followed(self, board: Board) -> Bool {
 // Whether there's always another bar to be had within this many steps of reasoning.
 pub fn yields_within(puzzle: Puzzle, max_steps: Int) -> Bool {
   var board = Board(puzzle.train)
-  while next_hint(puzzle, board) is some(hint) {
+  while hint_from_true_bars(puzzle, board) is some(hint) {
     if hint.findings.size > max_steps { return false }
     hint.follow(edit board)
   }

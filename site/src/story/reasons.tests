@@ -99,6 +99,44 @@ fn read_along(crossing: Crossing, board: Board, offered: Hint) {
   if offered.goal.advice is :draw(stay) { expect open[offered.goal.passenger] == [stay] }
 }
 
+// Takes the hint's steps afresh from these bars. Returns what they'd conclude, in words, or none if
+// they fall short of the advice.
+fn retold(crossing: Crossing, bars: Board, offered: Hint) -> List<Text>? {
+  remarks = crossing.puzzle.remarks
+  var notes = bars.notes(), lines = List<Text>()
+  for step in offered.findings.map(finding => finding.step) {
+    before = copy notes[step.passenger]
+    by_remark = step.survivors(remarks, before.stays(), notes)
+    _ = step.apply(remarks, edit notes)
+    after = notes[step.passenger]
+    needs_free_bunk = after.count() < by_remark.count()
+    lines.push(conclusion(crossing, Finding { step, before, after, needs_free_bunk }))
+  }
+
+  who = offered.goal.passenger
+  is_reached = match offered.goal.advice {
+    :draw(stay) => notes[who].stays() == [stay]
+    :erase(stay) => if offered.objection is some(last) and last.remark is not none {
+      not last.survivors(remarks, [stay], notes).allows(stay)
+    } else {
+      not may_be_free(who, stay, notes.map(open => open.stays()))
+    }
+  }
+
+  if is_reached { lines } else { none }
+}
+
+// The named bars lead to all that the whole grid does, and no fewer of them do.
+fn check_named_bars(crossing: Crossing, offered: Hint) {
+  said = offered.findings.map(finding => conclusion(crossing, finding))
+  expect retold(crossing, offered.given, offered) == said
+  for passenger, bar in offered.given.bars {
+    var fewer = copy offered.given
+    fewer.erase(passenger)
+    expect bar is none or retold(crossing, fewer, offered) != said
+  }
+}
+
 test "a hint's conclusions are true as worded, and leave only the bar that it advises" {
   set_time_limit(120s)
   crossing = Crossing(Ticket { service: Service.all[each(0..4)], number: each(1..9) })
@@ -108,6 +146,7 @@ test "a hint's conclusions are true as worded, and leave only the bar that it ad
     for _ in 0..2 * board.bars.size {
       offered = hint.next_hint(crossing.puzzle, board) else break
       read_along(crossing, board, offered)
+      check_named_bars(crossing, offered)
       offered.follow(edit board)
     }
 
