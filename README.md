@@ -39,8 +39,8 @@ These are all about values. Each stops short of the English and the screen.
 - A tick or a cross is right however you draw the remaining bars. Any remark but a count gets one once the people in it are drawn.
 - The pencil and the eraser change only the chosen passenger's marks, and none while that passenger has a bar (rules/sheet.stet).
 - A hint only advises drawing a true bar or erasing a false one, and none of its steps rules out anyone's true stay (rules/hint.stet).
-- What a hint cites is enough. Each step follows from the steps before it and its own remark, with rule 2 only if the step is marked as needing that. The hint's first list is enough for all its steps and its advice. Both take for granted the true bars that you had drawn when you asked, and the advice rests on a check at run time, below.
-- A hint counts as applying only to a grid that still has all those true bars. Closing its card once it doesn't is only tested.
+- What a hint cites is enough. Each step follows from the steps before it and its own remark, with rule 2 only if the step is marked as needing that. The hint's first list is enough for all its steps and its advice. Both take for granted the bars that the hint names and nothing else on the grid, and the advice rests on a check at run time, below.
+- A hint names only bars that you've drawn and that are true, and counts as applying only to a grid that still has them all. Closing its card once it doesn't, and leaving it open otherwise, are only tested.
 - Following a hint draws or erases the advised bar. It removes nobody else's unless that's in the way, and never a true one, whatever you've drawn since.
 - The logbook gives back the bars and marks that were recorded in it, and recording one crossing changes no other. Help is recorded against a crossing only if it's noted before the first solve, and a solve is never forgotten. Its list of departures has every crossing with a bar, a mark or a solve (story/logbook.stet). Keeping the logbook in the browser, noting help when it's given, and awarding the star are only tested.
 
@@ -55,7 +55,8 @@ The two searches aren't trusted. Their answers are checked on every call, and it
 
 - What makes each kind of remark true (rules/remark.stet), on which those proofs rest, and that its English says the same. story/reader.tests is a separate model that judges a sentence from the grid's labels alone. It reads every kind of quote and exact meaning on random journeys on each train, and the cards of real pages.
 - That a hint's conclusions, as worded, rule out just what its steps do, and that a step quotes a remark only if that rules something out. The same reader follows them through whole games.
-- That the hint card prints what the hint cites, in its first list and at each step, through a game on each train.
+- That a hint needs every bar that it names. It's proved to keep none that its own check could spare, but only a test shows that the check isn't too strict: through whole games, it takes the steps again without each named bar.
+- That the hint card prints the named bars and what the hint cites, in its first list and at each step, through a game on each train.
 - That the generator always comes up with a puzzle. Small puzzles are also compared with a search of every journey.
 - That a link keeps its meaning. The bunks, stations, sights, cast and remarks are pinned for 50 crossings of each train.
 - That the search for a hint always finds one.

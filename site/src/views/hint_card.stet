@@ -1,4 +1,4 @@
-// A hint first quotes the remarks involved, then reasons from them, and last offers to act.
+// A hint first cites the bars and remarks involved, then reasons from them, and last offers to act.
 import icons { Icon }
 import ../art/people { Portrait }
 import ../game
@@ -21,6 +21,7 @@ pub view HintCard(offered: Hint) {
         <Icon name={icons.x}/>
       </button>
     </header>
+    if offered.given.drawn_count() > 0 { <GivenBars offered={offered}/> }
     if hinting.is_explained { <Reasoning offered={offered}/> } else { <Quotes offered={offered}/> }
     <button
       class="primary"
@@ -35,6 +36,20 @@ pub view HintCard(offered: Hint) {
       }
     </button>
   </section>
+}
+
+view GivenBars(offered: Hint) {
+  <ul class="given" aria-label="Your bars that it builds on">
+    for passenger, bar in offered.given.bars key passenger {
+      stay = bar else continue
+      <li>
+        <Portrait character={game.current.cast[passenger]}/>
+        <p>
+          "Your bar for {names.person(game.current, passenger)}: {names.stay(game.current, stay)}."
+        </p>
+      </li>
+    }
+  </ul>
 }
 
 view Quotes(offered: Hint) {

@@ -34,8 +34,59 @@ test "a step that needs only the rule of the bunks quotes that, and no remark" {
     tab.click(button)
   }
 
-  expect tab.texts(css(".hint li:last-child p"))
+  expect tab.texts(css(".hint ol li:last-child p"))
     == [bunk_rule, "So, given who’s in the way, the beekeeper boarded at Ansk and left at Belva."]
+}
+
+const magicians_bar = "Your bar for the magician: lower 2, Brume to Ember."
+
+test "a hint about a wrong bar names the true one that it leans on, and no other" {
+  tab = open_tab("/")
+  draw(tab, "Magician", 3, 1, 3)
+  draw(tab, "Nurse", 2, 0, 1)
+  draw(tab, "Violinist", 0, 0, 1)
+  tab.click("Hint")
+  expect tab.texts(css(".hint h2, .hint p")) == [
+    "Your bar for the violinist can’t be right.",
+    magicians_bar,
+    "Violinist: “I could hear the magician through the wall, level with my ear, shushing a rabbit.”",
+  ]
+}
+
+test "bars are named in the order of the cards, before and after the explanation" {
+  tab = open_tab("/")
+  draw(tab, "Violinist", 1, 0, 1)
+  draw(tab, "Nurse", 2, 0, 1)
+  draw(tab, "Magician", 3, 1, 3)
+  for button in ["Hint", "Talk me through it"] {
+    tab.click(button)
+    expect tab.texts(css(".hint h2, .given p")) == [
+      "You can work out the detective.",
+      magicians_bar,
+      "Your bar for the violinist: lower 1, Ansk to Cray.",
+    ]
+  }
+}
+
+test "a hint that leans on no bar names none, and outlasts them" {
+  tab = open_tab("/")
+  draw(tab, "Magician", 3, 1, 3)
+  draw(tab, "Violinist", 1, 0, 2)
+  for button in ["Hint", "Magician", "Erase the magician"] {
+    tab.click(button)
+    expect tab.texts(css(".hint p")) == ["Violinist: “I rode two legs, and felt every mile.”"]
+    expect tab.count(css(".given")) == 0
+  }
+}
+
+fn named_bars(played: Crossing, offered: Hint) -> List<Text> {
+  var lines = List<Text>()
+  for passenger, character in played.cast {
+    stay = offered.given.bars[passenger] else continue
+    lines.push("Your bar for the {character.name}: {names.stay(played, stay)}.")
+  }
+
+  lines
 }
 
 fn citation(played: Crossing, index: Size?) -> Text {
@@ -53,13 +104,13 @@ fn check_first_list(tab: BrowserTab, played: Crossing, offered: Hint) {
   var listed = offered.remarks().map(index => citation(played, index))
   if offered.needs_free_bunk() { listed.push(bunk_rule) }
   expect tab.texts(css(".hint h2")) == [heading]
-  expect tab.texts(css(".hint li p")) == listed
+  expect tab.texts(css(".hint li p")) == named_bars(played, offered) + listed
   expect tab.texts(css(".hinted .quote"))
     == offered.remarks().sorted().map(index => wording.quote(played, played.puzzle.remarks[index]))
 }
 
 fn check_steps(tab: BrowserTab, played: Crossing, offered: Hint) {
-  var lines = List<Text>()
+  var lines = named_bars(played, offered)
   for finding in offered.findings {
     lines.extend([citation(played, finding.step.remark), reasons.conclusion(played, finding)])
   }
@@ -95,6 +146,7 @@ test "every hint of a whole game quotes what each of its steps relies on" {
   }
 
   // Between them, the games have to show each kind of hint.
+  expect seen.any(offered => offered.given.drawn_count() > 1)
   expect seen.any(offered => not offered.needs_free_bunk())
   expect seen.any(offered => offered.findings.any(finding => finding.step.remark is none))
   expect seen.any(
