@@ -47,3 +47,65 @@ test "a logbook of junk starts afresh, with a word" {
 }
 
 test "a first visit gets no apology" { expect not open_tab("/").is_visible(apology) }
+
+// These are written out just as the page saves them, so that they pin its format too.
+const last_opened = `{"service":"local","number":3}`
+const nurses_bar = `{"bunk":{"compartment":1,"tier":1},"from":0,"to":2}`
+const magicians_mark = `{"passenger":1,"cell":{"bunk":{"compartment":0,"tier":1},"leg":3}}`
+
+fn starred(number: Int) -> Text {
+  `{"ticket":{"service":"local","number":`
+    + "{number}"
+    + `},"bars":[null,null,`
+    + nurses_bar
+    + `,null],"marks":[`
+    + magicians_mark
+    + `],"had_help":false,"was_solved":true}`
+}
+
+fn logbook_of(last: Str, entries: [Text]) -> Text {
+  `{"last":` + last + `,"entries":[` + entries.join(",") + `]}`
+}
+
+fn check_kept(tab: BrowserTab, number: Int) {
+  tab.visit("/?train=local&no={number}")
+  expect not tab.is_visible(apology)
+  expect tab.count(css(".bar")) == 1 and tab.count(css("#cell-0-3 .mark")) == 1
+  expect saved(tab).contains(starred(number))
+}
+
+// Each of these loses something. Some aren't JSON, and some are JSON that isn't a possible grid.
+fn damaged_copies(entry: Str) -> List<Text> {
+  [
+    "null",
+    "junk",
+    entry[..entry.size / 2],
+    entry[1..],
+    entry.replace(`"bars"`, `"bars`),
+    entry.replace(`"bars":[`, `"bars":}]}`),
+    entry.replace("local", "ghost"),
+    entry.replace("was_solved", "was_salved"),
+    entry.replace("[{magicians_mark}]", "null"),
+    entry.replace(`"to":2`, `"to":0`),
+    entry.replace(`"to":2`, `"to":7`),
+    entry.replace(`"leg":3`, `"leg":6`),
+    entry.replace("[null", "[{nurses_bar}"),
+  ]
+}
+
+test "however an entry is damaged, the others are kept through later saves, and it's said once" {
+  set_time_limit(120s)
+  copies = damaged_copies(starred(2))
+  entries = [starred(1), copies[each(0..copies.size)], starred(3)]
+  tab = open_with(logbook_of(last_opened, entries), "/")
+  expect tab.is_visible("Milk Train No. 3") and tab.is_visible(apology)
+  for number in [1, 3] { check_kept(tab, number) }
+}
+
+test "whatever the record of the last crossing holds, nothing is lost and nothing is said" {
+  last = each(last_opened, "7", "null", "", `{"service":"ghost","number":3}`, `{"service":"loc`)
+  tab = open_with(logbook_of(last, [starred(1), starred(3)]), "/")
+  expect tab.is_visible(if last == last_opened { "Milk Train No. 3" } else { "Milk Train No. 1" })
+  expect not tab.is_visible(apology)
+  for number in [1, 3] { check_kept(tab, number) }
+}
