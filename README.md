@@ -18,6 +18,8 @@ It's a web page of HTML and SVG, written in Stet. Stet's pages are experimental,
 - A hint closes when you move or erase a bar that it names, or follow its advice. Moving a bar that it calls wrong counts as following it. Changing any other bar leaves it open.
 - **Solution** plays the film early. A crossing that's solved with no hint and no early film earns a star.
 - There are four trains, with 4 to 10 passengers. Each has 9,999 numbered crossings, which are invented in the browser, so the largest can take a second or so to open. A crossing's address gives a friend the same puzzle, and your grids are saved in the browser. **Departures** lists every crossing that you've begun or solved.
+- If the saved logbook is damaged, every entry that can be read is kept, and only a crossing whose entry can't be read starts afresh. A readable entry loses just the bars and marks that its grid can't hold. If two entries name one crossing, the one that got further stays.
+- When progress is lost, one sentence says so until you dismiss it, and doesn't come back after the next save. Damage only to the record of the last crossing opened loses no progress, so nothing is said, and an address with no crossing opens Milk Train No. 1.
 - **Undo** goes back as far as when you opened the crossing, or when another tab last changed its grid. **Clear the grid** doesn't ask first, since Undo brings the grid back.
 
 ## The rules that it keeps
@@ -59,6 +61,7 @@ The two searches aren't trusted. Their answers are checked on every call, and it
 - That the hint card prints the named bars and what the hint cites, in its first list and at each step, through a game on each train.
 - That the generator always comes up with a puzzle. Small puzzles are also compared with a search of every journey.
 - That a link keeps its meaning. The bunks, stations, sights, cast and remarks are pinned for 50 crossings of each train.
+- That damage to one saved entry costs no other crossing anything, and that a loss is reported (story/recovery.stet). The tests damage an entry at every place, and cut the logbook short at every length.
 - That the search for a hint always finds one.
 - That a count gets its tick or cross, at the latest when the grid is full.
 - That the carriage rocks, and is still when the film is paused, at a station or with reduced motion. Page tests hold CSS animations still, so test/rocking.mjs watches the built page in Chromium.
@@ -78,4 +81,4 @@ It's all in site/src, with each file's tests and styles beside it.
 
 A link or a saved grid names its puzzle only by train and number. So a change to the generator, or to the hints by which it grades puzzles, changes what they refer to. The tests in story/crossing.tests watch for that. Rewording a remark is safe for links, but story/reader.tests has to learn the new sentence.
 
-Of Stet's parts, the page uses the look, icons, dialog, tooltips, shortcuts and extra/undo. It leaves out extra/data_table, since the grid is a surface on which bars span columns, and has no records to sort or filter. It leaves out extra/sortable, which reorders rows, where these bars are resized and placed freely.
+Of Stet's parts, the page uses the look, icons, dialog, toasts, tooltips, shortcuts and extra/undo. It leaves out extra/data_table, since the grid is a surface on which bars span columns, and has no records to sort or filter. It leaves out extra/sortable, which reorders rows, where these bars are resized and placed freely.

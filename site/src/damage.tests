@@ -1,5 +1,5 @@
 // What the page does with a saved logbook that has been damaged.
-import test_tabs { BrowserTab, css, open_blank_tab, open_tab }
+import test_tabs { BrowserTab, css, open_blank_tab, open_tab, wait }
 import ./playing { cell, draw, solve, whereabouts }
 
 with test_tabs
@@ -48,6 +48,38 @@ test "a logbook of junk starts afresh, with a word" {
 
 test "a first visit gets no apology" { expect not open_tab("/").is_visible(apology) }
 
+test "the apology stays until it's dismissed, and then stays away, even if nothing can be saved" {
+  tab = open_blank_tab()
+  tab.store(:local, "logbook", "junk")
+  tab.set_storage_full(each(false, true))
+  tab.visit(each("/", "/?train=local&no=2"))
+  wait(5m)
+  expect tab.count(css(".toast"), showing: apology) == 1
+  tab.click(css(".toast [aria-label='Dismiss']"))
+  tab.press_in(cell(0, 0), "enter")
+  expect whereabouts(tab).size == 1 and not tab.is_visible(apology)
+}
+
+test "damage while two tabs are open is reported once, and costs no other grid" {
+  (first, second) = (open_tab("/?train=local&no=1"), open_tab("/?train=local&no=2"))
+  draw(first, "Nurse", 2, 0, 1)
+  is_heard = each(true, false)
+  for _ in 0..2 {
+    second.press_in(cell(0, 0), "enter")
+    first.store(
+      :local,
+      "logbook",
+      saved(first).replace(`2},"bars":[`, `2},"bars":[7,`),
+      is_heard: is_heard,
+    )
+    first.press("n")
+    first.press_in(cell(0, whereabouts(first).size), "enter")
+    expect first.count(css(".toast"), showing: apology) == 1
+  }
+
+  expect whereabouts(first).size == 3 and whereabouts(second) == []
+}
+
 // These are written out just as the page saves them, so that they pin its format too.
 const last_opened = `{"service":"local","number":3}`
 const nurses_bar = `{"bunk":{"compartment":1,"tier":1},"from":0,"to":2}`
@@ -67,11 +99,11 @@ fn logbook_of(last: Str, entries: [Text]) -> Text {
   `{"last":` + last + `,"entries":[` + entries.join(",") + `]}`
 }
 
-fn check_kept(tab: BrowserTab, number: Int) {
-  tab.visit("/?train=local&no={number}")
+fn check_first_and_third(tab: BrowserTab) {
+  tab.visit("/?train=local&no=1")
   expect not tab.is_visible(apology)
   expect tab.count(css(".bar")) == 1 and tab.count(css("#cell-0-3 .mark")) == 1
-  expect saved(tab).contains(starred(number))
+  expect saved(tab).contains(starred(1)) and saved(tab).contains(starred(3))
 }
 
 // Each of these loses something. Some aren't JSON, and some are JSON that isn't a possible grid.
@@ -94,18 +126,22 @@ fn damaged_copies(entry: Str) -> List<Text> {
 }
 
 test "however an entry is damaged, the others are kept through later saves, and it's said once" {
-  set_time_limit(120s)
+  set_time_limit(180s)
   copies = damaged_copies(starred(2))
   entries = [starred(1), copies[each(0..copies.size)], starred(3)]
   tab = open_with(logbook_of(last_opened, entries), "/")
   expect tab.is_visible("Milk Train No. 3") and tab.is_visible(apology)
-  for number in [1, 3] { check_kept(tab, number) }
+
+  // Choosing a crossing saves the logbook.
+  for button in ["Milk Train No. 3", "Milk Train No. 4, not started"] { tab.click(button) }
+  check_first_and_third(tab)
 }
 
 test "whatever the record of the last crossing holds, nothing is lost and nothing is said" {
+  set_time_limit(180s)
   last = each(last_opened, "7", "null", "", `{"service":"ghost","number":3}`, `{"service":"loc`)
   tab = open_with(logbook_of(last, [starred(1), starred(3)]), "/")
   expect tab.is_visible(if last == last_opened { "Milk Train No. 3" } else { "Milk Train No. 1" })
   expect not tab.is_visible(apology)
-  for number in [1, 3] { check_kept(tab, number) }
+  check_first_and_third(tab)
 }

@@ -1,12 +1,15 @@
 // The crossing that's open, and what the player has written on it.
 import storage
 import extra/undo
+import widgets/toasts
 import ./address
 import ./rules/sheet { Sheet }
 import ./story/crossing { Crossing, Ticket }
 import ./story/logbook { Logbook }
+import ./story/recovery
 
-live store = storage.slot("logbook", Logbook {}, on.outside_change: drop_stale_history())
+live store =
+  storage.slot("logbook", Logbook {}, from_text: read_saved, on.outside_change: take_in_change())
 
 pub live book = @store.value
 pub var ticket: Ticket = address.current_ticket() else @book.last
@@ -18,6 +21,23 @@ var last_saved: Sheet? = none
 pub live current = Crossing(@ticket)
 pub live written = @book.entry(@ticket).sheet()
 pub live is_solved = @written.board.solves(@current.puzzle)
+
+fn read_saved(text: Str) -> Logbook? { recovery.read_logbook(text) }
+
+task check_logbook { report_any_loss() }
+
+action report_any_loss() {
+  skip if running
+
+  if not @book.has_lost_progress { return }
+  sentence = "Some of your saved progress couldn’t be read."
+  _ = await toasts.show_with_button(sentence, "OK", kind: :warning, duration: 0s)
+}
+
+fn take_in_change() {
+  report_any_loss()
+  drop_stale_history()
+}
 
 // Undo mustn't wipe out what another tab has written on this sheet.
 fn drop_stale_history() {

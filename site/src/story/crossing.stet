@@ -1,5 +1,6 @@
 // A crossing is a puzzle with names for its people and places. Its ticket decides all of it, so a
 // link gives a friend the very same puzzle.
+import json { Json }
 import random { Rng }
 import ../rules/generator
 import ../rules/hint
@@ -17,7 +18,7 @@ pub table Service | title: Str          | grade: Str  | patience: Int | train: T
 
 pub type Number = Int where 1 <= it <= 9999
 
-pub data Ticket { service: Service, number: Number }
+pub data Ticket is Json { service: Service, number: Number }
 
 pub fn Ticket.title(self) -> Text { "{@service.title} No. {@number}" }
 

@@ -12,7 +12,7 @@ pub table Progress | label: Str {
   unaided          | "solved unaided"
 }
 
-pub data Entry {
+pub data Entry is Json {
   ticket: Ticket,
   bars: List<Stay?> = [],
   marks: List<Mark> = [],
@@ -20,8 +20,14 @@ pub data Entry {
   was_solved: Bool = false,
 }
 
-pub data Logbook { last: Ticket = Ticket { service: :local, number: 1 }, entries: List<Entry> = [] }
-pub Logbook is Json
+// `has_lost_progress` is true if it was read from damaged text, and some of that was left out.
+pub data Logbook {
+  last: Ticket = Ticket { service: :local, number: 1 },
+  entries: List<Entry> = [],
+  has_lost_progress: Bool = false,
+}
+
+pub Logbook is Json { skip has_lost_progress }
 
 // Saved bars are drawn again one at a time, so any that break the rules are left out.
 pub fn Entry.sheet(self) -> Sheet {
