@@ -25,7 +25,7 @@ view Route() {
       for sight in game.current.sights {
         <li>
           <svg viewBox="-60 -100 120 100" aria-hidden="true"><Landmark sight={sight}/></svg>
-          {sight.name}
+          <span>{sight.name}</span>
         </li>
       }
     </ol>
