@@ -16,6 +16,7 @@ It's a web page of HTML and SVG, written in Stet. Stet's pages are experimental,
 - **Hint** quotes the remarks that give you one more bar, or that show why one of yours is wrong. It can then talk you through them, and then draw or erase the bar.
 - Before its quotes, a hint names the bars of yours that it builds on, in the order of the passengers' cards. That gives away that they're right, which is fair once you've asked for help. It names no bar without which the same steps would reach the same conclusions and advice.
 - A hint closes when you move or erase a bar that it names, or follow its advice. Moving a bar that it calls wrong counts as following it. Changing any other bar leaves it open.
+- From 360 px up, each sight's name is whole, centered over its leg and clear of its neighbors. Where the legs are narrow, every other name goes above its picture.
 - **Solution** plays the film early. A crossing that's solved with no hint and no early film earns a star.
 - There are four trains, with 4 to 10 passengers. Each has 9,999 numbered crossings, which are invented in the browser, so the largest can take a second or so to open. A crossing's address gives a friend the same puzzle, and your grids are saved in the browser. **Departures** lists every crossing that you've begun or solved.
 - If the saved logbook is damaged, every entry that can be read is kept, and only a crossing whose entry can't be read starts afresh. A readable entry loses just the bars and marks that its grid can't hold. If two entries name one crossing, the one that got further stays.
@@ -65,7 +66,7 @@ The two searches aren't trusted. Their answers are checked on every call, and it
 - That the search for a hint always finds one.
 - That a count gets its tick or cross, at the latest when the grid is full.
 - That the carriage rocks, and is still when the film is paused, at a station or with reduced motion. Page tests hold CSS animations still, so test/rocking.mjs watches the built page in Chromium.
-- Everything else on the screen: gestures, keys, undo in one tab or two, saving, addresses, that pencil marks fit their cells, and who is in which bunk in the film.
+- Everything else on the screen: gestures, keys, undo in one tab or two, saving, addresses, that pencil marks fit their cells, that the sights' names are clear of each other, and who is in which bunk in the film.
 
 ## The code
 

@@ -10,8 +10,14 @@ ol { display: flex; margin: 0; padding: 0; list-style: none }
 li { display: flex; flex-direction: column; align-items: center; margin: 0 }
 
 .route { grid-column: 2 }
-.sights li { flex: 1; min-width: 0; color: var(--faded-ink); font: italic 0.8rem/1.1 var(--font-heading) }
+.sights li { flex: 1; min-width: 0; color: var(--faded-ink); font: italic 0.8rem/1.1 var(--font-heading); container-type: inline-size }
 .sights svg { height: 1.5rem }
+
+/* Where a leg is too narrow for “lighthouse”, every other name goes above the row of pictures. */
+@container (max-width: 5em) {
+  .sights li:nth-child(even) span { order: -1 }
+  .sights li:nth-child(odd) svg { margin-top: 1.1em }
+}
 
 /* A station has no width, so that it's centered on the line between two legs. */
 .stations { position: relative; justify-content: space-between; margin-bottom: 3px }
