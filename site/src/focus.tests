@@ -1,5 +1,5 @@
-import test_tabs { open_tab }
-import ./playing { cell, whereabouts }
+import test_tabs { css, open_tab }
+import ./playing { cell, draw, whereabouts }
 
 with test_tabs
 
@@ -10,4 +10,66 @@ test "closing or following a hint gives the focus back" {
   expect tab.is_focused("upper 1, Brume to Cray: empty")
   for button in ["Hint", "Talk me through it", "Draw that bar"] { tab.press_in(button, "enter") }
   expect whereabouts(tab) == ["Magician: lower 2, Brume to Ember"] and tab.is_focused("Hint")
+}
+
+type Closing = closed | followed | undone | cleared_elsewhere
+
+test "wherever a hint was asked for, and however it closes, the focus goes back there" {
+  set_time_limit(180s)
+  closing = Closing.all[each(0..4)]
+  (tab, other) = (open_tab("/"), open_tab("/"))
+  for place in [cell(2, 3), "Hint", "Nurse", "Draw the nurse", "Exact meanings", "How to play"] {
+    draw(tab, "Magician", 3, 1, 3)
+
+    // The second press is made in the card, which is no place to go back to.
+    tab.press_in(place, "h")
+    tab.press("h")
+    expect tab.is_focused(css(".hint"))
+    match closing {
+      :closed => tab.press_in("Close the hint", "enter")
+      :followed => tab.click("Draw that bar")
+      :undone => tab.press("ctrl+z")
+      :cleared_elsewhere => other.click("Clear the grid")
+    }
+
+    expect tab.count(css(".hint")) == 0 and tab.is_focused(place)
+    if closing != :cleared_elsewhere { tab.click("Clear the grid") }
+  }
+}
+
+test "asking again from somewhere else makes that the place to go back to" {
+  tab = open_tab("/")
+  for place in ["Nurse", "Pencil"] { tab.press_in(place, "h") }
+  tab.click("Close the hint")
+  expect tab.is_focused("Pencil")
+}
+
+test "the grid's last cell gets the focus if its old place is disabled" {
+  tab = open_tab("/")
+  draw(tab, "Magician", 3, 1, 3)
+  draw(tab, "Nurse", 2, 0, 1)
+  draw(tab, "Violinist", 1, 0, 1)
+  for button in ["Hint", "Talk me through it", "Draw that bar"] { tab.press_in(button, "enter") }
+  expect tab.is_disabled("Hint") and tab.is_focused(cell(1, 1))
+}
+
+test "the grid gets the focus if its old place has gone with the crossing" {
+  tab = open_tab("/")
+  for button in ["Milk Train No. 1", "Milk Train No. 2, not started", "Hint"] { tab.click(button) }
+  tab.back()
+  expect tab.count(css(".hint")) == 0 and tab.is_focused(cell(0, 0))
+}
+
+test "the grid gets the focus if nothing had it" {
+  tab = open_tab("/")
+  tab.press("h")
+  tab.click("Close the hint")
+  expect tab.is_focused(cell(0, 0))
+}
+
+test "a focus that's outside the card stays where it is" {
+  tab = open_tab("/")
+  tab.click("Hint")
+  draw(tab, "Magician", 3, 1, 3)
+  expect tab.count(css(".hint")) == 0 and tab.is_focused(cell(3, 3))
 }
