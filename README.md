@@ -16,6 +16,7 @@ It's a web page of HTML and SVG, written in Stet. Stet's pages are experimental,
 - **Hint** quotes the remarks that give you one more bar, or that show why one of yours is wrong. It can then talk you through them, and then draw or erase the bar.
 - Before its quotes, a hint names the bars of yours that it builds on, in the order of the passengers' cards. That gives away that they're right, which is fair once you've asked for help. It names no bar without which the same steps would reach the same conclusions and advice.
 - A hint closes when you move or erase a bar that it names, or follow its advice. Moving a bar that it calls wrong counts as following it. Changing any other bar leaves it open.
+- If a hint closes while it holds the focus, that goes back to where it was when you last asked from outside the card. If that place is gone or disabled, or nothing had the focus, it goes to the grid. A focus that's outside the card stays there.
 - From 360 px up, each sight's name is whole, centered over its leg and clear of its neighbors. Where the legs are narrow, every other name goes above its picture.
 - **Solution** plays the film early. A crossing that's solved with no hint and no early film earns a star.
 - There are four trains, with 4 to 10 passengers. Each has 9,999 numbered crossings, which are invented in the browser, so the largest can take a second or so to open. A crossing's address gives a friend the same puzzle, and your grids are saved in the browser. **Departures** lists every crossing that you've begun or solved.
@@ -66,7 +67,7 @@ The two searches aren't trusted. Their answers are checked on every call, and it
 - That the search for a hint always finds one.
 - That a count gets its tick or cross, at the latest when the grid is full.
 - That the carriage rocks, and is still when the film is paused, at a station or with reduced motion. Page tests hold CSS animations still, so test/rocking.mjs watches the built page in Chromium.
-- Everything else on the screen: gestures, keys, undo in one tab or two, saving, addresses, that pencil marks fit their cells, that the sights' names are clear of each other, and who is in which bunk in the film.
+- Everything else on the screen: gestures, keys, the focus, undo in one tab or two, saving, addresses, that pencil marks fit their cells, that the sights' names are clear of each other, and who is in which bunk in the film.
 
 ## The code
 
@@ -76,7 +77,7 @@ It's all in site/src, with each file's tests and styles beside it.
 |-|-|
 | rules/ | Stays, remarks, deduction, the generator, the board, hints and gestures |
 | story/ | Names and wording, the four trains, the saved logbook and the film's script |
-| game.stet, pen.stet, hinting.stet | The page's state |
+| game.stet, pen.stet, hinting.stet, focus.stet | The page's state |
 | app.stet, views/ | The page |
 | art/ | The SVG people, carriage and scenery |
 

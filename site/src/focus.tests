@@ -1,4 +1,4 @@
-import test_tabs { css, open_tab }
+import test_tabs { css, open_tab, role }
 import ./playing { cell, draw, whereabouts }
 
 with test_tabs
@@ -18,7 +18,8 @@ test "wherever a hint was asked for, and however it closes, the focus goes back 
   set_time_limit(180s)
   closing = Closing.all[each(0..4)]
   (tab, other) = (open_tab("/"), open_tab("/"))
-  for place in [cell(2, 3), "Hint", "Nurse", "Draw the nurse", "Exact meanings", "How to play"] {
+  help = role(:button, "How to play")
+  for place in [cell(2, 3), "Hint", "Nurse", "Draw the nurse", "Exact meanings", help] {
     draw(tab, "Magician", 3, 1, 3)
 
     // The second press is made in the card, which is no place to go back to.

@@ -1,4 +1,5 @@
 // The hint that's on show. It gives a little more away each time that it's asked.
+import ./focus
 import ./game
 import ./pen
 import ./rules/hint { Hint }
@@ -31,4 +32,7 @@ pub fn follow() {
   game.write(paper)
 }
 
-pub fn dismiss() { @offered = none }
+pub fn dismiss() {
+  focus.give_back()
+  @offered = none
+}

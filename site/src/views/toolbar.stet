@@ -2,6 +2,7 @@
 import icons { Icon }
 import widgets/shortcuts { Command }
 import ../art/people { Portrait }
+import ../focus
 import ../game
 import ../hinting
 import ../pen
@@ -32,7 +33,7 @@ pub fn use_tool(tool: Tool) {
   match tool {
     :hint => {
       hinting.ask()
-      Window.focus("hint")
+      focus.lend_to_card()
       Window.scroll_to("hint")
     }
     :pencil => pen.toggle_pencil()

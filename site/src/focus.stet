@@ -1,0 +1,29 @@
+// The hint's card borrows the focus, and gives it back when it closes.
+import browser
+
+var asked_from: HTMLElement? = none
+
+fn is_in_card() -> Bool { document.active_element?.closest("#hint") is not none }
+
+pub fn lend_to_card() {
+  if not is_in_card() {
+    @asked_from = document.active_element?.closest("a, button, input")?.as<HTMLElement>()
+  }
+
+  Window.focus("hint")
+}
+
+// Call this while the card is still drawn.
+pub action give_back() {
+  restart if running
+
+  if not is_in_card() { return }
+
+  // The change that closes the card may also disable or remove the old place.
+  await next_draw()
+  if @asked_from is some(place) and place.is_connected and not place.matches(":disabled") {
+    place.focus()
+  } else if document.query_selector(".cell[tabindex='0']") is some(cursor) {
+    cursor.focus()
+  }
+}
