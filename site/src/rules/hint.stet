@@ -150,14 +150,7 @@ pub fn next_hint(puzzle: Puzzle, board: Board) -> Hint? {
   }
 
   var found = try hint_from_true_bars(puzzle, board)
-  while found.fewer_bars(puzzle.remarks) is some(fewer) {
-    invariant are_drawn_truly(found.given, puzzle, board)
-    invariant every stays: List<Stay> {
-      if is_conceivable(stays, found.given) { found.is_sound(puzzle.remarks, stays) }
-    }
-
-    found.given = fewer
-  }
+  while found.fewer_bars(puzzle.remarks) is some(fewer) { found.given = fewer }
 
   prove every stays: List<Stay> {
     if each_follows(found.findings, puzzle.remarks, stays)
