@@ -20,7 +20,7 @@ It's a web page of HTML and SVG, written in Stet. Stet's pages are experimental,
 - From 360 px up, each sight's name is whole, centered over its leg and clear of its neighbors. Where the legs are narrow, every other name goes above its picture.
 - **Solution** plays the film early. A crossing that's solved with no hint and no early film earns a star.
 - There are four trains, with 4 to 10 passengers. Each has 9,999 numbered crossings, which are invented in the browser, so the largest can take a second or so to open. A crossing's address gives a friend the same puzzle, and your grids are saved in the browser. **Departures** lists every crossing that you've begun or solved.
-- If the saved logbook is damaged, every entry that can be read is kept, and only a crossing whose entry can't be read starts afresh. A readable entry loses just the bars and marks that its grid can't hold. If two entries name one crossing, the one that got further stays.
+- If the saved logbook is damaged, every entry that can be read is kept, and only a crossing whose entry can't be read starts afresh. A readable entry loses just the bars and marks that its grid can't hold. If damage leaves two entries naming one crossing, nothing says which is its own, so the one that got further stays, or else the first. That keeps a star, but may keep the wrong grid.
 - When progress is lost, one sentence says so until you dismiss it, and doesn't come back after the next save. Damage only to the record of the last crossing opened loses no progress, so nothing is said, and an address with no crossing opens Milk Train No. 1.
 - **Undo** goes back as far as when you opened the crossing, or when another tab last changed its grid. **Clear the grid** doesn't ask first, since Undo brings the grid back.
 
@@ -47,6 +47,7 @@ These are all about values. Each stops short of the English and the screen.
 - A hint names only bars that you've drawn and that are true, and counts as applying only to a grid that still has them all. Closing its card once it doesn't, and leaving it open otherwise, are only tested.
 - Following a hint draws or erases the advised bar. It removes nobody else's unless that's in the way, and never a true one, whatever you've drawn since.
 - The logbook gives back the bars and marks that were recorded in it, and recording one crossing changes no other. Help is recorded against a crossing only if it's noted before the first solve, and a solve is never forgotten. Its list of departures has every crossing with a bar, a mark or a solve (story/logbook.stet). Keeping the logbook in the browser, noting help when it's given, and awarding the star are only tested.
+- Of the entries that were read from a saved logbook, one is dropped only for another that names the same crossing and got at least as far (story/recovery.stet). Reading them is only tested.
 
 ### Checked at run time
 
@@ -63,7 +64,7 @@ The two searches aren't trusted. Their answers are checked on every call, and it
 - That the hint card prints the named bars and what the hint cites, in its first list and at each step, through a game on each train.
 - That the generator always comes up with a puzzle. Small puzzles are also compared with a search of every journey.
 - That a link keeps its meaning. The bunks, stations, sights, cast and remarks are pinned for 50 crossings of each train.
-- That damage to one saved entry costs no other crossing anything, and that a loss is reported (story/recovery.stet). The tests damage an entry at every place, and cut the logbook short at every length.
+- That damage to one saved entry costs no other crossing anything, unless it comes to name that crossing, and that a loss is reported (story/recovery.stet). The tests damage an entry at every place, and cut the logbook short at every length.
 - That the search for a hint always finds one.
 - That a count gets its tick or cross, at the latest when the grid is full.
 - That the carriage rocks, and is still when the film is paused, at a station or with reduced motion. Page tests hold CSS animations still, so test/rocking.mjs watches the built page in Chromium.

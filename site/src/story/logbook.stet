@@ -5,6 +5,7 @@ import ../rules/sheet { Mark, Sheet }
 import ../rules/stay { Stay }
 import ./crossing { Crossing, Number, Service, Ticket }
 
+// These are in order, from the least progress to the most.
 pub table Progress | label: Str {
   fresh            | "not started"
   started          | "started"

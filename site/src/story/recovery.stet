@@ -79,8 +79,22 @@ fn without_strays(entry: Entry) -> Entry {
 // A damaged ticket may name a crossing that has an entry already. Nothing says which of the two is
 // its own, so the one that got further stays.
 fn one_for_each_crossing(entries: [Entry]) -> List<Entry> {
+  // An entry gives way only to one for the same crossing, and a star only to a star.
+  claim every entry in entries {
+    any kept in result {
+      kept.ticket == entry.ticket and Int(kept.progress()) >= Int(entry.progress())
+    }
+  }
+
+  claim every kept in result { entries.has(kept) }
+
   var best = Map<Ticket, Entry>()
-  for entry in entries {
+  for at, entry in entries {
+    invariant every ticket, kept in best { kept.ticket == ticket }
+    invariant every seen in entries[..at] {
+      best.get(seen.ticket) is some(kept) and Int(kept.progress()) >= Int(seen.progress())
+    }
+
     is_outdone =
       best.get(entry.ticket) is some(rival) and Int(rival.progress()) >= Int(entry.progress())
     if not is_outdone { best[entry.ticket] = entry }
