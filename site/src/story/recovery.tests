@@ -65,6 +65,14 @@ test "nor does any junk in place of any part of it" (seed: u16, at: u16, length:
   }
 }
 
+test "bars that are cut from the middle of a list count as a loss" {
+  book = sample_book(122)
+  victim = book.entries[3]
+  check_damage(book, victim, 65534 % json.encode(victim).size, 119, "")
+  shorter = Entry { ..victim, bars: victim.bars[..6] + victim.bars[9..] }
+  expect read_logbook(json.encode(Logbook { entries: [shorter] })).has_lost_progress
+}
+
 test "a logbook that's cut short keeps the entries that are whole" {
   book = sample_book(2)
   text = json.encode(book)
