@@ -21,7 +21,7 @@ It's a web page of HTML and SVG, written in Stet. Stet's pages are experimental,
 - **Solution** plays the film early. A crossing that's solved with no hint and no early film earns a star.
 - There are four trains, with 4 to 10 passengers. Each has 9,999 numbered crossings, which are invented in the browser, so the largest can take a second or so to open. A crossing's address gives a friend the same puzzle, and your grids are saved in the browser. **Departures** lists every crossing that you've begun or solved.
 - If the saved logbook is damaged, every entry that can be read is kept, and only a crossing whose entry can't be read starts afresh. A readable entry loses just the bars and marks that its grid can't hold. If damage leaves two entries naming one crossing, nothing says which is its own, so the one that got further stays, or else the first. That keeps a star, but may keep the wrong grid.
-- When progress is lost, one sentence says so until you dismiss it, and doesn't come back after the next save. Damage only to the record of the last crossing opened loses no progress, so nothing is said, and an address with no crossing opens Milk Train No. 1.
+- When progress is lost, one sentence says so until you dismiss it, and doesn't come back after the next save. Damage that leaves a sound logbook, such as one changed digit, can't be noticed. Damage only to the record of the last crossing opened loses no progress, so nothing is said, and an address with no crossing opens Milk Train No. 1.
 - **Undo** goes back as far as when you opened the crossing, or when another tab last changed its grid. **Clear the grid** doesn't ask first, since Undo brings the grid back.
 
 ## The rules that it keeps

@@ -68,12 +68,12 @@ fn listed_count(text: Str) -> Size? {
 // Drops the bars and marks that the grid can't show, so that their loss is reported only once.
 fn without_strays(entry: Entry) -> Entry {
   board = entry.sheet().board
-  all_fit = board.drawn_count() == entry.bars.count(bar => bar is not none)
   marks = entry.marks.filter(mark => {
     mark.passenger < board.train.passengers and board.train.fits(mark.cell.stay())
   })
 
-  Entry { ..entry, bars: if all_fit { entry.bars } else { board.bars }, marks }
+  // The page writes a place for every passenger, or none if it has only noted help.
+  Entry { ..entry, bars: if entry.bars.is_empty() { entry.bars } else { board.bars }, marks }
 }
 
 // A damaged ticket may name a crossing that has an entry already. Nothing says which of the two is

@@ -26,7 +26,8 @@ fn sample_book(seed: Int) -> Logbook {
 }
 
 test "a sound logbook reads back whole, however it's laid out" (seed: u16) {
-  for book in [sample_book(seed), Logbook {}] {
+  helped = Entry { ticket: Ticket { service: :mail, number: 1 }, had_help: true }
+  for book in [sample_book(seed), Logbook {}, Logbook { entries: [helped] }] {
     expect read_logbook(json.encode(book)) == book
     expect read_logbook(json.pretty(json.encode(book))) == book
   }
