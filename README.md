@@ -18,11 +18,33 @@ It's a web page of HTML and SVG, written in Stet. Stet's pages are experimental,
 - A hint closes when you move or erase a bar that it names, or follow its advice. Moving a bar that it calls wrong counts as following it. Changing any other bar leaves it open.
 - If a hint closes while it holds the focus, that goes back to where it was when you last asked from outside the card. If that place is gone or disabled, or nothing had the focus, it goes to the grid. A focus that's outside the card stays there.
 - From 360 px up, each sight's name is whole, centered over its leg and clear of its neighbors. Where the legs are narrow, every other name goes above its picture.
-- **Solution** plays the film early. A crossing that's solved with no hint and no early film earns a star.
+- **Solution** plays the film early. A crossing that's solved with no hint, no nudge and no early film earns a star.
 - There are four trains, with 4 to 10 passengers. Each has 9,999 numbered crossings, which are invented in the browser, so the largest can take a second or so to open. A crossing's address gives a friend the same puzzle, and your grids are saved in the browser. **Departures** lists every crossing that you've begun or solved.
-- If the saved logbook is damaged, every entry that can be read is kept, and only a crossing whose entry can't be read starts afresh. A readable entry loses just the bars and marks that its grid can't hold. If damage leaves two entries naming one crossing, nothing says which is its own, so the one that got further stays, or else the first. That keeps a star, but may keep the wrong grid.
-- When progress is lost, one sentence says so until you dismiss it, and doesn't come back after the next save. Damage that leaves a sound logbook, such as one changed digit, can't be noticed. Damage only to the record of the last crossing opened loses no progress, so nothing is said, and an address with no crossing opens Milk Train No. 1.
+- If the saved logbook is damaged, every entry that can be read is kept, and only a crossing whose entry can't be read starts afresh. A readable entry loses just the bars, marks and strikes that its grid can't hold. If damage leaves two entries naming one crossing, nothing says which is its own, so the one that got further stays, or else the first. That keeps a star, but may keep the wrong grid.
+- When progress is lost, one sentence says so until you dismiss it, and doesn't come back after the next save. Damage that leaves a sound logbook, such as one changed digit, can't be noticed. The owner accepts these limits, and wants no checksums. Damage only to the record of the last crossing opened loses no progress, so nothing is said, and an address with no crossing opens Milk Train No. 1.
 - **Undo** goes back as far as when you opened the crossing, or when another tab last changed its grid. **Clear the grid** doesn't ask first, since Undo brings the grid back.
+
+### Notes
+
+- The picked passenger's **notes** have three lists: bunks, stations to board at, and stations to leave at. Press a choice to strike it out or restore it, or its **only** to keep just that one in its list, even if it was struck out. A heading of the bunks strikes out its whole compartment or height, and never restores it. Each is a button, and one Undo if it changes anything.
+- Nothing is struck out automatically. Notes never refuse a bar, change a tick or a cross, or cost a star.
+- The notes allow each stay that has a remaining bunk, a remaining boarding station and a later remaining leaving station. The passenger's card sums up the lists that have strikes, or says that no stay is left.
+- Beside the notes, or under them where there's no room, are all the remarks that the passenger makes or is named in.
+- Like pencil marks, notes are put away while their passenger has a bar, and come back when it's erased. **Erase** takes the bar, or if there's none, the marks and the notes together. Notes are cleared, saved, shared between tabs and protected from damage as marks are, and make a crossing count as started. A logbook from before there were notes opens whole, with no warning.
+
+### Nudges
+
+**Nudge** (G) gives one step where Hint gives the whole chain, and costs the star too. Only one card shows at a time. It ignores notes that are put away, picks the passenger concerned, and gives the first of these that applies. Ties go by the order of the cards, and then of the three lists. Hint reads no notes.
+
+1. A bar is wrong. It gives Hint's card.
+2. A true choice is struck out. It names the passenger and the list, but not the choice, and offers to restore the whole list.
+3. Someone's notes allow just one stay. It shows those notes, and offers to draw the bar. As with a hint, that removes any bar that you've since drawn in its way.
+4. It takes the first of Hint's steps that rules out a stay which the notes still allow. It names the bars and the notes that the step's conclusion leans on, and none that it could do without. It quotes the step's remark, the rule of the bunks, or both. **Talk me through it**, or asking again, adds Hint's conclusion. **Note that** then strikes out just what those words rule out, so it leaves alone a list that they don't mention.
+
+- Where the passenger's own notes and someone else's bar or notes would each be enough, the card names the other person's.
+- The second kind of card closes when its list changes or is put away.
+- The third and fourth close when their advice has been followed or their passenger is drawn, when a named bar changes, and when named notes are put away or regain a choice, even one that was struck out after the card opened. Other changes leave them open. The focus goes back as it does after a hint.
+- A step counts as followed once all that it rules out is struck out, or once the notes allow some stay and none that it rules out. So after keeping only Brume for boarding, you needn't strike out leaving there.
 
 ## The rules that it keeps
 
@@ -30,6 +52,8 @@ It's a web page of HTML and SVG, written in Stet. Stet's pages are experimental,
 2. No bunk holds two people at once, though it may change hands at a station.
 3. Every printed remark is true of the hidden journey.
 4. Together the remarks settle all the bars.
+5. A nudge never strikes out a true choice or draws a false bar, and what its card shows is enough for all that it strikes out.
+6. From any bars and notes, following nudges alone solves the crossing.
 
 The brief leaves the remarks open, so these are decided here. “Above” and “below” mean the very next bunk, on at least one shared leg. “Through the wall” means the same height in the next compartment. Counts are exact. Bunks may stand empty.
 
@@ -37,7 +61,7 @@ The brief leaves the remarks open, so these are decided here. “Above” and �
 
 These are all about values. Each stops short of the English and the screen.
 
-- Every puzzle keeps all four rules. In particular, no journey but the hidden one fits its remarks (rules/puzzle.stet). This rests on a check at run time, below.
+- Every puzzle keeps rules 1 to 4. In particular, no journey but the hidden one fits its remarks (rules/puzzle.stet). This rests on a check at run time, below.
 - Your own bars always keep rules 1 and 2. A bar is refused only if it's off the train or someone is in the way, and drawing or erasing it changes nobody else's (rules/board.stet).
 - A grid counts as solved exactly when everyone is drawn and every remark is true of the bars.
 - A tick or a cross is right however you draw the remaining bars. Any remark but a count gets one once the people in it are drawn.
