@@ -1,12 +1,18 @@
-// All that the player has written down: bars in ink, and guesses in pencil.
+// All that the player has written down: bars in ink, guesses in pencil, and notes on each
+// passenger.
 import ./board { Board }
+import ./choice { Choice, parts_of }
 import ./gesture { Cell }
-import ./stay { Passenger, Train }
+import ./options { Options }
+import ./stay { Passenger, Stay, Train }
 
-// A mark means "this passenger might have been here". It's only a note, and no rule reads it.
+// A mark means "this passenger might have been here". No rule reads it.
 pub data Mark { passenger: Passenger, cell: Cell }
 
-pub data Sheet { board: Board, marks: List<Mark> }
+// A choice that's struck out in a passenger's notes.
+pub data Strike { passenger: Passenger, choice: Choice }
+
+pub data Sheet { board: Board, marks: List<Mark>, strikes: List<Strike> = [] }
 
 pub fn Sheet.new(train: Train) -> Sheet { Sheet { board: Board(train), marks: [] } }
 
@@ -18,11 +24,19 @@ spec fn Sheet.keeps_other_marks(self, before: Sheet, passenger: Passenger) -> Bo
   }
 }
 
-// Rubs out a passenger's bar, or if they have none, their marks.
+// Rubs out a passenger's bar, or if they have none, their marks and notes.
 pub fn Sheet.erase(edit self, passenger: Passenger) {
   claim @keeps_other_marks(old self, passenger)
+  claim every strike: Strike {
+    is_spared = strike.passenger != passenger or (old @board).has_bar(passenger)
+    @strikes.has(strike) == ((old @strikes).has(strike) and is_spared)
+  }
 
-  if @board.bars[passenger] is none { @marks.retain(mark => mark.passenger != passenger) }
+  if @board.bars[passenger] is none {
+    @marks.retain(mark => mark.passenger != passenger)
+    @strikes.retain(strike => strike.passenger != passenger)
+  }
+
   @board.erase(passenger)
 }
 
@@ -56,4 +70,64 @@ pub fn Sheet.marked_in(self, cell: Cell) -> List<Passenger> {
     .filter(mark => mark.cell == cell and @board.bars.get(mark.passenger) is some(none))
     .map(mark => mark.passenger)
     .sorted()
+}
+
+// Strikes are put away just as marks are, and then don't count.
+pub fn Sheet.is_struck(self, passenger: Passenger, choice: Choice) -> Bool {
+  not @board.has_bar(passenger) and @strikes.has(Strike { passenger, choice })
+}
+
+// The choices that remain in a passenger's notes.
+pub fn Sheet.notes_on(self, passenger: Passenger) -> Options {
+  claim every stay: Stay {
+    result.allows(stay)
+      == (@board.train.fits(stay)
+        and every part in parts_of(stay) { not @is_struck(passenger, part) })
+  }
+
+  all = Options.anywhere_on(@board.train)
+  Options {
+    bunks: all.bunks.filter(bunk => not @is_struck(passenger, :bunk(bunk))),
+    boardings: all.boardings.filter(station => not @is_struck(passenger, :boarding(station))),
+    leavings: all.leavings.filter(station => not @is_struck(passenger, :leaving(station))),
+  }
+}
+
+// Whether nothing has changed but this passenger's notes, and not those if they were put away.
+pub spec fn Sheet.differs_only_in_notes(self, before: Sheet, passenger: Passenger) -> Bool {
+  @board == before.board and @marks == before.marks and every strike: Strike {
+    @strikes.has(strike) == before.strikes.has(strike)
+      or (strike.passenger == passenger and not before.board.has_bar(passenger))
+  }
+}
+
+pub fn Sheet.strike_out(edit self, passenger: Passenger, choices: [Choice]) {
+  claim @differs_only_in_notes(old self, passenger)
+  claim @board.has_bar(passenger) or every choice: Choice {
+    @is_struck(passenger, choice)
+      == ((old self).is_struck(passenger, choice) or choices.has(choice))
+  }
+
+  if @board.has_bar(passenger) { return }
+  fresh = choices.filter(choice => not @is_struck(passenger, choice))
+  @strikes.append(fresh.map(choice => Strike { passenger, choice }))
+}
+
+pub fn Sheet.restore(edit self, passenger: Passenger, choices: [Choice]) {
+  claim @differs_only_in_notes(old self, passenger)
+  claim every choice: Choice {
+    @is_struck(passenger, choice)
+      == ((old self).is_struck(passenger, choice) and not choices.has(choice))
+  }
+
+  if @board.has_bar(passenger) { return }
+  @strikes.retain(strike => strike.passenger != passenger or not choices.has(strike.choice))
+}
+
+// Leaves this choice alone in its list, even if it was struck out.
+pub fn Sheet.keep_only(edit self, passenger: Passenger, kept: Choice) {
+  claim @differs_only_in_notes(old self, passenger)
+
+  @restore(passenger, [kept])
+  @strike_out(passenger, kept.topic().choices(@board.train).filter(choice => choice != kept))
 }
