@@ -84,6 +84,7 @@ test "damage while two tabs are open is reported once, and costs no other grid" 
 const last_opened = `{"service":"local","number":3}`
 const nurses_bar = `{"bunk":{"compartment":1,"tier":1},"from":0,"to":2}`
 const magicians_mark = `{"passenger":1,"cell":{"bunk":{"compartment":0,"tier":1},"leg":3}}`
+const magicians_strike = `{"passenger":1,"choice":{"leaving":3}}`
 
 fn starred(number: Int) -> Text {
   `{"ticket":{"service":"local","number":`
@@ -92,11 +93,13 @@ fn starred(number: Int) -> Text {
     + nurses_bar
     + `,null],"marks":[`
     + magicians_mark
+    + `],"strikes":[`
+    + magicians_strike
     + `],"had_help":false,"was_solved":true}`
 }
 
 fn logbook_of(last: Str, entries: [Text]) -> Text {
-  `{"last":` + last + `,"entries":[` + entries.join(",") + `]}`
+  `{"version":2,"last":` + last + `,"entries":[` + entries.join(",") + `]}`
 }
 
 fn check_first_and_third(tab: BrowserTab) {
@@ -121,6 +124,9 @@ fn damaged_copies(entry: Str) -> List<Text> {
     entry.replace(`"to":2`, `"to":0`),
     entry.replace(`"to":2`, `"to":7`),
     entry.replace(`"leg":3`, `"leg":6`),
+    entry.replace("strikes", "strokes"),
+    entry.replace("leaving", "loafing"),
+    entry.replace(`"leaving":3`, `"leaving":7`),
     entry.replace("[null", "[{nurses_bar}"),
   ]
 }

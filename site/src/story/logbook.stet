@@ -1,7 +1,7 @@
 // What's remembered between visits.
 import json { Json }
 import ../rules/board { Board }
-import ../rules/sheet { Mark, Sheet }
+import ../rules/sheet { Mark, Sheet, Strike }
 import ../rules/stay { Stay }
 import ./crossing { Crossing, Number, Service, Ticket }
 
@@ -17,12 +17,15 @@ pub data Entry is Json {
   ticket: Ticket,
   bars: List<Stay?> = [],
   marks: List<Mark> = [],
+  strikes: List<Strike> = [],
   had_help: Bool = false,
   was_solved: Bool = false,
 }
 
 // `has_lost_progress` is true if it was read from damaged text, and some of that was left out.
+// `version` tells its text from the first format's, which had no version and no strikes.
 pub data Logbook {
+  version: Int = 2,
   last: Ticket = Ticket { service: :local, number: 1 },
   entries: List<Entry> = [],
   has_lost_progress: Bool = false,
@@ -37,7 +40,7 @@ pub fn Entry.sheet(self) -> Sheet {
     if drawn.train == @ticket.service.train and drawn.bars == @bars { result.board == drawn }
   }
 
-  claim result.marks == @marks
+  claim result.marks == @marks and result.strikes == @strikes
 
   train = @ticket.service.train
   var paper = Sheet(train)
@@ -54,6 +57,7 @@ pub fn Entry.sheet(self) -> Sheet {
   }
 
   paper.marks = @marks
+  paper.strikes = @strikes
   paper
 }
 
@@ -62,7 +66,8 @@ pub fn Entry.progress(self) -> Progress {
     return if @had_help { :solved } else { :unaided }
   }
 
-  if @marks.is_empty() and @bars.all(bar => bar is none) { :fresh } else { :started }
+  is_blank = @marks.is_empty() and @strikes.is_empty() and @bars.all(bar => bar is none)
+  if is_blank { :fresh } else { :started }
 }
 
 pub fn Logbook.entry(self, ticket: Ticket) -> Entry {
@@ -88,6 +93,7 @@ pub fn Logbook.record(edit self, played: Crossing, paper: Sheet) {
     ticket: played.ticket,
     bars: paper.board.bars,
     marks: paper.marks,
+    strikes: paper.strikes,
     had_help: before.had_help,
     was_solved: before.was_solved or paper.board.solves(played.puzzle),
   }
@@ -96,7 +102,13 @@ pub fn Logbook.record(edit self, played: Crossing, paper: Sheet) {
 
   entry = @entry(played.ticket)
   was_solved = entry.was_solved or paper.board.solves(played.puzzle)
-  @put(Entry { ..entry, bars: paper.board.bars, marks: paper.marks, was_solved })
+  @put(Entry {
+    ..entry,
+    bars: paper.board.bars,
+    marks: paper.marks,
+    strikes: paper.strikes,
+    was_solved,
+  })
 }
 
 // Help that comes after a crossing has been solved doesn't take its star away.
@@ -122,7 +134,9 @@ pub fn Logbook.departures(self, service: Service) -> List<Ticket> {
   // There's a way back to every grid and every star.
   claim every ticket: Ticket {
     saved = @entry(ticket)
-    has_grid = saved.marks.size > 0 or any bar in saved.bars { bar is not none }
+    has_grid = saved.marks.size > 0
+      or saved.strikes.size > 0
+      or any bar in saved.bars { bar is not none }
     if ticket.service == service and (has_grid or saved.was_solved) { result.has(ticket) }
   }
 

@@ -43,3 +43,10 @@ test "help before the solve costs the star" {
   book.play(small_journey())
   expect book.entry(first).progress() == :solved
 }
+
+test "notes alone start a crossing, and come back from the logbook" {
+  var book = Logbook {}, paper = Sheet(first.service.train)
+  paper.strike_out(2, [:leaving(3)])
+  book.record(small_crossing(), paper)
+  expect book.entry(first).progress() == :started and book.entry(first).sheet() == paper
+}

@@ -1,6 +1,6 @@
 // Reads a saved logbook an entry at a time, so that damage to one entry can't spoil another.
 import json { Json }
-import ../rules/sheet { Mark }
+import ../rules/sheet { Mark, Strike }
 import ../rules/stay { Stay }
 import ./crossing { Ticket }
 import ./logbook { Entry, Logbook }
@@ -47,11 +47,12 @@ fn last_opened(text: Str) -> Ticket? {
 }
 
 // The page writes every field. These have no defaults, so that one that has gone missing is
-// noticed.
+// noticed. Only a logbook with no version may lack `strikes`.
 data WholeEntry is Json {
   ticket: Ticket,
   bars: List<Stay?>,
   marks: List<Mark>,
+  strikes: List<Strike>?,
   had_help: Bool,
   was_solved: Bool,
 }
@@ -62,18 +63,29 @@ data WholeList is Json { entries: List<WholeEntry> }
 fn listed_count(text: Str) -> Size? {
   rest = try text.cut_text(`"entries"`).1
   list = try json.try_decode<WholeList>(`{"entries"` + rest)
-  list.entries.size
+  lacks_strikes = list.entries.any(entry => entry.strikes is none)
+  if lacks_strikes and text.contains(`"version"`) { none } else { list.entries.size }
 }
 
-// Drops the bars and marks that the grid can't show, so that their loss is reported only once.
+// Drops the bars, marks and strikes that the page can't show, so their loss is reported only once.
 fn without_strays(entry: Entry) -> Entry {
   board = entry.sheet().board
   marks = entry.marks.filter(mark => {
     mark.passenger < board.train.passengers and board.train.fits(mark.cell.stay())
   })
 
+  strikes = entry.strikes.filter(strike => {
+    offered = strike.choice.topic().choices(board.train)
+    strike.passenger < board.train.passengers and offered.has(strike.choice)
+  })
+
   // The page writes a place for every passenger, or none if it has only noted help.
-  Entry { ..entry, bars: if entry.bars.is_empty() { entry.bars } else { board.bars }, marks }
+  Entry {
+    ..entry,
+    bars: if entry.bars.is_empty() { entry.bars } else { board.bars },
+    marks,
+    strikes,
+  }
 }
 
 // A damaged ticket may name a crossing that has an entry already. Nothing says which of the two is

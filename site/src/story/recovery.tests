@@ -1,9 +1,10 @@
 import random
+import ../rules/choice { parts_of }
 import ../rules/gesture { Cell }
 import ../rules/samples { random_journey }
 import ./crossing { Service }
 
-// It has a crossing on each train, with some bars and a mark.
+// It has a crossing on each train, with some bars, a mark and a strike in each list.
 fn sample_book(seed: Int) -> Logbook {
   var rng = random.new(seed), entries = List<Entry>()
   for service in Service.all {
@@ -17,6 +18,7 @@ fn sample_book(seed: Int) -> Logbook {
           cell: Cell { bunk: stays[0].bunk, leg: stays[0].to - 1 },
         },
       ],
+      strikes: parts_of(stays[0]).map(choice => Strike { passenger: stays.size - 1, choice }),
       had_help: rng.below(2) == 0,
       was_solved: rng.below(2) == 0,
     })
@@ -31,6 +33,36 @@ test "a sound logbook reads back whole, however it's laid out" (seed: u16) {
     expect read_logbook(json.encode(book)) == book
     expect read_logbook(json.pretty(json.encode(book))) == book
   }
+}
+
+test "a logbook from before there were notes reads back whole" (seed: u16) {
+  var book = sample_book(seed)
+  for edit entry in book.entries { entry.strikes = [] }
+  text = json.encode(book).replace(`"version":2,`, "").replace(`"strikes":[],`, "")
+  expect text.starts_with(`{"last"`) and not text.contains("strikes")
+  expect read_logbook(text) == book
+}
+
+test "strikes that have gone missing count as a loss, even in the only entry" {
+  entry = sample_book(5).entries[0]
+  text = json.encode(Logbook { entries: [entry] })
+  field = text[text.cut_text(`"strikes"`).0.size..text.cut_text(`"had_help"`).0.size]
+  damaged = each("", `"strikes":null,`, field.replace("strikes", "strokes"))
+  expect read_logbook(text.replace(field, damaged))
+    == Logbook { entries: [Entry { ..entry, strikes: [] }], has_lost_progress: true }
+}
+
+test "an entry loses just the strikes that its notes can't hold" {
+  entry = sample_book(5).entries[0]
+  stray = each(
+    Strike { passenger: 4, choice: :boarding(0) },
+    Strike { passenger: 0, choice: :boarding(4) },
+    Strike { passenger: 0, choice: :leaving(0) },
+    Strike { passenger: 0, choice: :bunk(Service.grand.train.bunks()[0]) },
+  )
+  damaged = Entry { ..entry, strikes: entry.strikes + [stray] }
+  expect read_logbook(json.encode(Logbook { entries: [damaged] }))
+    == Logbook { entries: [entry], has_lost_progress: true }
 }
 
 // Puts `junk` in place of part of one entry's text.
