@@ -13,6 +13,7 @@ import ./views/departures { Departures }
 import ./views/grid { Grid }
 import ./views/help { Help }
 import ./views/hint_card { HintCard }
+import ./views/notes { Notes }
 import ./views/passengers { Passengers }
 import ./views/preview { Preview }
 import ./views/solution { SolutionButton }
@@ -90,6 +91,7 @@ view Workspace() {
     </div>
     <div class="evidence">
       if hinting.offered is some(offered) { <HintCard offered={offered}/> } else { <Status/> }
+      <Notes/>
       <Passengers/>
     </div>
   </main>

@@ -1,6 +1,6 @@
 // What the page does with a saved logbook that has been damaged.
 import test_tabs { BrowserTab, css, open_blank_tab, open_tab, wait }
-import ./playing { cell, draw, solve, whereabouts }
+import ./playing { cell, draw, solve, struck, whereabouts }
 
 with test_tabs
 
@@ -80,6 +80,33 @@ test "damage while two tabs are open is reported once, and costs no other grid" 
   expect whereabouts(first).size == 3 and whereabouts(second) == []
 }
 
+// The page saved this before there were notes.
+const first_format = `{"last":{"service":"local","number":2},"entries":[`
+  + `{"ticket":{"service":"local","number":1},"bars":[`
+  + `{"bunk":{"compartment":1,"tier":1},"from":2,"to":4},`
+  + `{"bunk":{"compartment":1,"tier":0},"from":1,"to":4},`
+  + `{"bunk":{"compartment":1,"tier":1},"from":0,"to":2},`
+  + `{"bunk":{"compartment":0,"tier":0},"from":0,"to":2}],`
+  + `"marks":[],"had_help":false,"was_solved":true},`
+  + `{"ticket":{"service":"local","number":2},"bars":[`
+  + `{"bunk":{"compartment":0,"tier":1},"from":0,"to":2},null,null,null],"marks":[`
+  + `{"passenger":1,"cell":{"bunk":{"compartment":0,"tier":0},"leg":1}},`
+  + `{"passenger":1,"cell":{"bunk":{"compartment":0,"tier":0},"leg":2}}],`
+  + `"had_help":false,"was_solved":false}]}`
+
+test "a logbook from before there were notes opens whole, with blank notes and no apology" {
+  tab = open_with(first_format, "/")
+  for _ in 0..4 {
+    expect struck(tab) == []
+    tab.press("n")
+  }
+
+  expect tab.count(css(".bar")) == 1 and tab.count(css(".mark")) == 2
+  expect not tab.is_visible(apology)
+  tab.visit("/?train=local&no=1")
+  expect tab.is_visible(star) and not tab.is_visible(apology)
+}
+
 // These are written out just as the page saves them, so that they pin its format too.
 const last_opened = `{"service":"local","number":3}`
 const nurses_bar = `{"bunk":{"compartment":1,"tier":1},"from":0,"to":2}`
@@ -106,6 +133,8 @@ fn check_first_and_third(tab: BrowserTab) {
   tab.visit("/?train=local&no=1")
   expect not tab.is_visible(apology)
   expect tab.count(css(".bar")) == 1 and tab.count(css("#cell-0-3 .mark")) == 1
+  tab.click("Magician")
+  expect struck(tab) == ["left at Dunlo"]
   expect saved(tab).contains(starred(1)) and saved(tab).contains(starred(3))
 }
 

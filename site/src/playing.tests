@@ -48,6 +48,18 @@ pub fn whereabouts(tab: BrowserTab) -> List<Text> {
   found
 }
 
+pub fn click_each(tab: BrowserTab, buttons: [Str]) {
+  for button in buttons { tab.click(button) }
+}
+
+// What shows as struck out in the picked passenger's notes, as in "upper 1" or "left at Cray".
+pub fn struck(tab: BrowserTab) -> List<Text> {
+  pressed = ".choice[aria-pressed='true']"
+  tab.texts(css("[aria-label='Bunks'] {pressed}"))
+    + tab.texts(css("[aria-label='Boarded at'] {pressed}")).map(name => "boarded at {name}")
+    + tab.texts(css("[aria-label='Left at'] {pressed}")).map(name => "left at {name}")
+}
+
 // Points at a row of the first crossing's grid, this many legs along.
 pub fn point(tab: BrowserTab, row: Int, legs: F64) {
   box = tab.bounding_box(css(".grid"))

@@ -1,0 +1,127 @@
+// The picked passenger's notes: three lists, with a button for each way to strike things out.
+import ../art/people { Portrait }
+import ../game
+import ../pen
+import ../rules/choice { Choice, Topic }
+import ../rules/sheet { Sheet }
+import ../rules/stay { Bunk }
+import ../story/names
+
+live train = game.current.train()
+live is_put_away = game.written.board.has_bar(pen.selected)
+
+// Each call is one Undo.
+fn amend(change: fn(edit Sheet)) {
+  var paper = copy game.written
+  change(edit paper)
+  game.write(paper)
+}
+
+pub view Notes() {
+  character = game.current.cast[pen.selected]
+
+  <section class="notes paper light" aria-labelledby="notes-title" style.--color={character.color}>
+    <header>
+      <Portrait character={character}/>
+      <h2 id="notes-title">"Notes on the {character.name}"</h2>
+      <small>
+        if @is_put_away {
+          "Put away until you erase their bar."
+        } else {
+          "Strike out what can’t be."
+        }
+      </small>
+    </header>
+    <div class="lists">
+      <Bunks/>
+      <Stations topic={:boarding} title="Boarded at"/>
+      <Stations topic={:leaving} title="Left at"/>
+    </div>
+  </section>
+}
+
+// They're laid out as in the carriage, with a column for each compartment.
+view Bunks() {
+  <fieldset aria-label="Bunks" disabled={@is_put_away}>
+    <div class="bunks" style.--compartments={@train.compartments}>
+      <h3>"Bunk"</h3>
+      for compartment in 0..@train.compartments {
+        <Heading
+          bunks={@train.bunks().filter(bunk => bunk.compartment == compartment)}
+          name="compartment {compartment + 1}"
+        >
+          <b>"{compartment + 1}"</b>
+        </Heading>
+      }
+      for tier in reverse 0..@train.tiers {
+        height = names.tier(game.current, tier)
+        bunks = @train.bunks().filter(bunk => bunk.tier == tier)
+        <Heading bunks={bunks} name="the {height} bunks">{height}</Heading>
+        for bunk in bunks key bunk.compartment { <Tile offered={:bunk(bunk)}/> }
+      }
+    </div>
+  </fieldset>
+}
+
+view Heading(bunks: List<Bunk>, name: Str, children: view()) {
+  <button
+    class="heading plain"
+    aria-label="Strike out {name}"
+    data-tip="Strike out {name}"
+    on.click={amend(paper => paper.strike_out(pen.selected, bunks.map(bunk => Choice.bunk(bunk))))}
+  >
+    children()
+  </button>
+}
+
+view Stations(topic: Topic, title: Str) {
+  <fieldset aria-label={title} disabled={@is_put_away}>
+    <h3>{title}</h3>
+    <div class="stops">
+      for place, offered in topic.choices(@train) key place { <Tile offered={offered}/> }
+    </div>
+  </fieldset>
+}
+
+table lead_in(topic: Topic) -> Str {
+  :bunk     => ""
+  :boarding => "boarding at "
+  :leaving  => "leaving at "
+}
+
+view Tile(offered: Choice) {
+  live is_struck = game.written.is_struck(pen.selected, offered)
+
+  fn toggle() {
+    if @is_struck {
+      amend(paper => paper.restore(pen.selected, [offered]))
+    } else {
+      amend(paper => paper.strike_out(pen.selected, [offered]))
+    }
+  }
+
+  name = match offered {
+    :bunk(bunk) => names.bunk(game.current, bunk)
+    :boarding(station) | :leaving(station) => game.current.stations[station]
+  }
+
+  label = lead_in(offered.topic()) + name
+
+  <div class="tile" class.struck={@is_struck}>
+    <button
+      class="choice plain"
+      aria-label="Strike out {label}"
+      aria-pressed={@is_struck}
+      on.click={toggle()}
+    >
+      {name}
+    </button>
+    <button
+      class="only plain"
+      aria-label="Keep only {label}"
+      on.click={amend(paper => paper.keep_only(pen.selected, offered))}
+    >
+      "only"
+    </button>
+  </div>
+}

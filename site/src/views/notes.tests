@@ -1,0 +1,96 @@
+import test_tabs { css, open_tab }
+import ../playing { click_each, draw, solve, struck, whereabouts }
+
+with test_tabs
+
+test "the notes offer every bunk, and every station where a stay can begin or end" {
+  tab = open_tab("/")
+  tab.click("Magician")
+  expect tab.is_visible("Notes on the magician")
+  expect tab.texts(css("[aria-label='Bunks'] .choice"))
+    == ["upper 1", "upper 2", "lower 1", "lower 2"]
+  expect tab.texts(css("[aria-label='Boarded at'] .choice")) == ["Ansk", "Brume", "Cray", "Dunlo"]
+  expect tab.texts(css("[aria-label='Left at'] .choice")) == ["Brume", "Cray", "Dunlo", "Ember"]
+}
+
+test "each action is one Undo, and notes are saved, start a crossing and refuse no bar" {
+  tab = open_tab("/")
+  click_each(tab, ["Magician", "Strike out compartment 1", "Keep only boarding at Brume"])
+  noted: List<Text> = [
+    "upper 1", "lower 1", "boarded at Ansk", "boarded at Cray", "boarded at Dunlo",
+  ]
+  for other in ["Detective", "Nurse", "Violinist"] {
+    tab.click(other)
+    expect struck(tab) == []
+  }
+
+  // These change nothing the second time, so there's nothing more to undo.
+  click_each(tab, ["Magician", "Strike out compartment 1", "Keep only boarding at Brume"])
+  expect struck(tab) == noted
+  tab.click("Undo")
+  expect struck(tab) == ["upper 1", "lower 1"]
+  tab.click("Redo")
+  tab.reload()
+  click_each(tab, ["Milk Train No. 1", "Milk Train No. 1, started", "Magician"])
+  expect struck(tab) == noted
+  draw(tab, "Magician", 0, 0, 1)
+  expect whereabouts(tab) == ["Magician: upper 1, Ansk to Cray"]
+}
+
+test "the keyboard strikes out a choice, restores it, keeps only it, and strikes out a height" {
+  tab = open_tab("/")
+  tab.press_in("Strike out the lower bunks", "enter")
+  expect struck(tab) == ["lower 1", "lower 2"]
+  for key in ["tab", "space"] { tab.press(key) }
+  expect struck(tab) == ["lower 2"]
+  tab.press("enter")
+  expect struck(tab) == ["lower 1", "lower 2"]
+  for key in ["tab", "enter"] { tab.press(key) }
+  expect struck(tab) == ["upper 1", "upper 2", "lower 2"]
+}
+
+test "notes are put away under a bar, and Erase and Clear treat them as marks" {
+  tab = open_tab("/")
+  tab.click("Strike out leaving at Cray")
+  draw(tab, "Detective", 0, 0, 1)
+  expect struck(tab) == [] and tab.is_disabled("Strike out upper 1")
+  expect tab.is_visible("Put away until you erase their bar.")
+  tab.click("Erase the detective")
+  expect struck(tab) == ["left at Cray"]
+  tab.click(each("Erase the detective", "Clear the grid"))
+  expect struck(tab) == [] and tab.is_disabled("Clear the grid")
+  tab.click("Undo")
+  expect struck(tab) == ["left at Cray"]
+}
+
+test "two tabs share their notes, and neither can undo the other's" {
+  (first, second) = (open_tab("/"), open_tab("/"))
+  first.click("Strike out upper 1")
+  second.click("Strike out boarding at Ansk")
+  expect struck(first) == ["upper 1", "boarded at Ansk"] and struck(second) == struck(first)
+  expect first.is_disabled("Undo")
+}
+
+test "notes, right or wrong, change no tick or cross and cost no star" {
+  tab = open_tab("/")
+  click_each(tab, [
+    "Keep only upper 2",
+    "Magician",
+    "Keep only upper 1",
+    "Strike out boarding at Brume",
+  ])
+  expect tab.count(css(".kept, .broken")) == 0
+  solve(tab)
+  expect tab.is_visible("★ Solved unaided. The berth list is whole again.")
+}
+
+test "the notes go with their crossing, from the largest train to the smallest" {
+  set_time_limit(120s)
+  tab = open_tab("/?train=grand&no=37")
+  click_each(tab, ["Violinist", "Strike out leaving at Haven", "Grand Continental No. 37"])
+  tab.click("Milk Train No. 1, not started")
+  expect tab.count(css(".choice")) == 12 and struck(tab) == []
+  tab.back()
+  tab.click("Violinist")
+  expect struck(tab) == ["left at Haven"]
+}
