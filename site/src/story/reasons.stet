@@ -1,12 +1,30 @@
-// A hint's reasoning in words.
+// A hint's reasoning, and the player's notes, in words.
 import ../rules/hint { Finding }
+import ../rules/options { Options }
 import ../rules/stay { Bunk, Station }
 import ./crossing { Crossing }
 import ./names { listed }
 
 // Says only what this step added to what was known.
 pub fn conclusion(crossing: Crossing, finding: Finding) -> Text {
-  (before, after) = (finding.before, finding.after)
+  opening = if finding.needs_free_bunk { "So, given who’s in the way," } else { "So" }
+  news = narrowing(crossing, finding.before, finding.after)
+  "{opening} {names.person(crossing, finding.step.passenger)} {news}."
+}
+
+// Sums up the lists that have strikes, or returns none if there aren't any.
+pub fn summary(crossing: Crossing, remaining: Options) -> Text? {
+  blank = Options.anywhere_on(crossing.train())
+  if remaining == blank { return none }
+  if remaining.stays().is_empty() {
+    "no stay is left"
+  } else {
+    narrowing(crossing, blank, remaining)
+  }
+}
+
+// Says what's left of each list that has grown shorter.
+fn narrowing(crossing: Crossing, before: Options, after: Options) -> Text {
   var news = List<Text>()
   if after.bunks.size < before.bunks.size { news.push(which_bunks(crossing, after.bunks)) }
   if after.boardings.size < before.boardings.size {
@@ -17,8 +35,7 @@ pub fn conclusion(crossing: Crossing, finding: Finding) -> Text {
     news.push("left {which_stations(crossing, after.leavings)}")
   }
 
-  opening = if finding.needs_free_bunk { "So, given who’s in the way," } else { "So" }
-  "{opening} {names.person(crossing, finding.step.passenger)} {listed(news, "and")}."
+  listed(news, "and")
 }
 
 fn which_stations(crossing: Crossing, stations: [Station]) -> Text {

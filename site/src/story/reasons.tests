@@ -40,6 +40,22 @@ test "a conclusion leaves out what didn't change" {
     == "So, given who’s in the way, the judge boarded at Corvo and left at Dorn or Elsk."
 }
 
+test "a summary has just the lists with strikes, unless no stay is left" {
+  (crossing, blank) = (small_crossing(), Options.anywhere_on(small_train))
+  expect summary(crossing, blank) is none
+  expect summary(crossing, Options { ..blank, boardings: [2] }) == "boarded at Corvo"
+  expect summary(crossing, Options { bunks: blank.bunks[1..], boardings: [0, 2], leavings: [1] })
+    == "wasn’t in upper 1, boarded at Arden or Corvo and left at Brume"
+  for hopeless in [
+    Options { ..blank, bunks: [] },
+    Options { ..blank, boardings: [] },
+    Options { ..blank, leavings: [] },
+    Options { ..blank, boardings: [2], leavings: [1, 2] },
+  ] {
+    expect summary(crossing, hopeless) == "no stay is left"
+  }
+}
+
 // Every way to choose at least one of the items.
 fn selections<T: Copy>(items: [T]) -> List<List<T>> {
   var found = List<List<T>>()

@@ -16,10 +16,11 @@ button {
   place-content: center;
   min-width: 32px;
   min-height: 32px;
-  padding: 0;
+  padding: 0 1px;
   border-radius: 6px;
-  font: 0.8rem/1 var(--font-heading);
-  white-space: nowrap;
+  font: 0.75rem/1 var(--font-heading);
+  white-space: normal;
+  text-align: center;
   touch-action: manipulation;
 }
 
@@ -32,8 +33,15 @@ button:focus-visible { z-index: 1; outline: 3px solid var(--claret); outline-off
 .tile { display: grid; border-radius: 6px; background: #fffaee; box-shadow: inset 0 0 0 1px var(--rule) }
 .bunks .tile { grid-template-columns: 1fr auto }
 .choice, .choice:hover { background: color-mix(in srgb, var(--color) 60%, #fffaee); font-weight: 700 }
-.struck .choice { background: none; color: var(--faded-ink); font-weight: 400; text-decoration: line-through 1.5px var(--claret) }
+.struck .choice { background: none; color: var(--faded-ink); font-weight: 400; text-decoration: line-through 1px var(--claret) }
 .only { color: var(--faded-ink); font-style: italic }
+
+ul { display: grid; flex: 3 1 9.5rem; align-content: start; gap: 0.35rem; margin: 0; padding: 0; list-style: none }
+.mention { display: grid; grid-template-columns: 1.1rem 1fr; margin: 0 }
+.mention p { margin: 0; font: 0.88rem/1.2 var(--font-heading) }
+.mention small { grid-column: 2; font: 0.76rem/1.3 var(--font-sans) }
+.kept { color: var(--faded-ink) }
+.broken { color: var(--broken) }
 
 /* The grid stays at the top of a narrow screen, so the focus has to stop below it. */
 @media (max-width: 56rem) and (min-height: 36rem) {

@@ -1,11 +1,15 @@
-// The picked passenger's notes: three lists, with a button for each way to strike things out.
+// The picked passenger's notes: three lists to strike things out of, and the remarks to go by.
 import ../art/people { Portrait }
 import ../game
 import ../pen
 import ../rules/choice { Choice, Topic }
+import ../rules/remark { Remark }
 import ../rules/sheet { Sheet }
 import ../rules/stay { Bunk }
 import ../story/names
+import ../story/wording
+import ./passengers
+import ./verdict { VerdictMark }
 
 live train = game.current.train()
 live is_put_away = game.written.board.has_bar(pen.selected)
@@ -37,7 +41,22 @@ pub view Notes() {
       <Stations topic={:boarding} title="Boarded at"/>
       <Stations topic={:leaving} title="Left at"/>
     </div>
+    <ul aria-label="Remarks by or about the {character.name}">
+      for index, remark in game.current.puzzle.remarks if remark.mentions(pen.selected) key index {
+        <Mention remark={remark}/>
+      }
+    </ul>
   </section>
+}
+
+view Mention(remark: Remark) {
+  live verdict = game.written.board.verdict(remark)
+
+  <li class="mention {@verdict.name}">
+    <VerdictMark verdict={@verdict}/>
+    <p><b>"{game.current.cast[remark.speaker].title}: "</b>{wording.quote(game.current, remark)}</p>
+    if passengers.shows_meanings { <small>{wording.meaning(game.current, remark)}</small> }
+  </li>
 }
 
 // They're laid out as in the carriage, with a column for each compartment.

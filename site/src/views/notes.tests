@@ -1,4 +1,4 @@
-import test_tabs { css, open_tab }
+import test_tabs { css, open_blank_tab, open_tab }
 import ../playing { click_each, draw, solve, struck, whereabouts }
 
 with test_tabs
@@ -93,4 +93,59 @@ test "the notes go with their crossing, from the largest train to the smallest" 
   tab.back()
   tab.click("Violinist")
   expect struck(tab) == ["left at Haven"]
+}
+
+test "a passenger's card sums up their notes, except while they're put away" {
+  tab = open_tab("/")
+  click_each(tab, ["Magician", "Strike out compartment 1", "Keep only boarding at Brume"])
+  expect tab.texts(css(".selected .noted")) == ["Notes: was in compartment 2 and boarded at Brume."]
+  expect tab.count(css(".noted")) == 1
+  tab.click("Keep only leaving at Brume")
+  expect tab.texts(css(".noted")) == ["Notes: no stay is left."]
+  draw(tab, "Magician", 0, 0, 1)
+  expect tab.count(css(".noted")) == 0
+}
+
+test "beside the notes are the remarks by or about their passenger, with ticks and crosses" {
+  tab = open_tab("/")
+  tab.click("Magician")
+  expect tab.texts(css(".mention p")) == [
+    "Magician: “I only just caught the train at Brume.”",
+    "Magician: “All told, I had two different people directly overhead.”",
+    "Magician: “There was a brass 2 on my door.”",
+    "Magician: “I rode three legs, and felt every mile.”",
+    "Violinist: “I could hear the magician through the wall, level with my ear, shushing a rabbit.”",
+  ]
+  draw(tab, "Magician", 1, 1, 3)
+  expect [1, 2, 3].map(line => tab.name_of(css(".mention:nth-of-type({line}) .verdict")))
+    == ["Fits your bars", "Still open", "Contradicts your bars"]
+  tab.click("Exact meanings")
+  expect tab.texts(css(".mention small"))[0] == "My bar starts at Brume."
+}
+
+test "every choice is 32 px each way and can be read and tapped, with no sideways scrolling" {
+  set_time_limit(180s)
+  tab = open_blank_tab()
+  if each(true, false) { tab.add_touch_screen() }
+  tab.visit("/?train=grand&no=37")
+  for width in [1920, 1280, 1024, 897, 896, 520, 360] {
+    tab.resize(width, 740)
+    expect not tab.overflows_horizontally(css("html"))
+    panel = tab.bounding_box(css(".notes .lists"))
+    for box in tab.bounding_boxes(css(".notes button")) {
+      expect box.width >= 32.0 and box.height >= 32.0
+      expect box.x + box.width <= panel.x + panel.width + 0.5
+    }
+  }
+
+  stops = ["Arden", "Belva", "Calix", "Dovra", "Elsk", "Falk", "Grava", "Haven"]
+  choices = tab.texts(css(".bunks .choice"))
+    + stops[..7].map(name => "boarding at {name}")
+    + stops[1..].map(name => "leaving at {name}")
+  for name in choices {
+    expect not tab.overflows_horizontally("Strike out {name}")
+    tab.tap("Strike out {name}")
+  }
+
+  expect struck(tab).size == 23
 }

@@ -22,11 +22,10 @@ button small { align-self: start }
 button::after { content: ""; position: absolute; inset: 0 }
 
 small { color: var(--faded-ink); font: 0.76rem/1.3 var(--font-sans) }
+.noted { margin: 0.4rem 0 0; color: var(--claret); font-size: 0.8rem; font-weight: 600; line-height: 1.3 }
 ul { display: grid; gap: 0.3rem; margin: 0.5rem 0 0; padding: 0; list-style: none }
 .remark { display: grid; grid-template-columns: 1.2rem 1fr; margin: 0; font: 0.95rem/1.22 var(--font-heading) }
 .remark small { grid-column: 2 }
-.verdict :global(svg) { display: block; width: 1rem; height: 1.15rem; stroke-width: 3 }
 .kept { color: var(--faded-ink) }
-.kept .verdict { color: var(--kept) }
 .broken { color: var(--broken) }
 .hinted { border-radius: 3px; background: #fdeab4; box-shadow: 0 0 0 2px #fdeab4 }

@@ -1,17 +1,17 @@
 // A card for each passenger, with what they remember.
-import icons { Icon }
 import ../art/people { Portrait }
 import ../game
 import ../hinting
 import ../pen
-import ../rules/board { Verdict }
 import ../rules/remark { Remark }
 import ../rules/stay { Passenger }
 import ../story/cast { Character }
 import ../story/names
+import ../story/reasons
 import ../story/wording
+import ./verdict { VerdictMark }
 
-var shows_meanings = false
+pub var shows_meanings = false
 
 pub view Passengers() {
   <section aria-labelledby="remarks-title">
@@ -30,6 +30,8 @@ pub view Passengers() {
 }
 
 view Card(passenger: Passenger, character: Character) {
+  live summary = reasons.summary(game.current, game.written.notes_on(passenger))
+
   <article
     class="passenger paper light"
     class.selected={pen.selected == passenger}
@@ -51,6 +53,7 @@ view Card(passenger: Passenger, character: Character) {
         }
       </small>
     </button>
+    if @summary is some(words) { <p class="noted">"Notes: {words}."</p> }
     <ul>
       for index, remark in game.current.puzzle.remarks if remark.speaker == passenger key index {
         <Line
@@ -62,23 +65,11 @@ view Card(passenger: Passenger, character: Character) {
   </article>
 }
 
-table verdict_label(verdict: Verdict) -> Str {
-  :open   => "Still open"
-  :kept   => "Fits your bars"
-  :broken => "Contradicts your bars"
-}
-
 view Line(remark: Remark, is_hinted: Bool) {
   live verdict = game.written.board.verdict(remark)
 
   <li class="remark {@verdict.name}" class.hinted={is_hinted}>
-    <span class="verdict" role="img" aria-label={verdict_label(@verdict)}>
-      match @verdict {
-        :open => <Icon name={icons.dot}/>
-        :kept => <Icon name={icons.check}/>
-        :broken => <Icon name={icons.x}/>
-      }
-    </span>
+    <VerdictMark verdict={@verdict}/>
     <span class="quote">{wording.quote(game.current, remark)}</span>
     if @shows_meanings { <small>{wording.meaning(game.current, remark)}</small> }
   </li>
