@@ -41,6 +41,7 @@ It's a web page of HTML and SVG, written in Stet. Stet's pages are experimental,
 3. Someone's notes allow just one stay. It shows those notes, and offers to draw the bar. As with a hint, that removes any bar that you've since drawn in its way.
 4. It takes the first of Hint's steps that rules out a stay which the notes still allow. It names the bars and the notes that the step's conclusion leans on, and none that it could do without. It quotes the step's remark, the rule of the bunks, or both. **Talk me through it**, or asking again, adds Hint's conclusion. **Note that** then strikes out just what those words rule out, so it leaves alone a list that they don't mention.
 
+- As with a hint, a card could do without something if the same step would reach the same conclusion without it. So a step that applies a count to someone else names the speaker's bar or notes, even in the rare case where trying every place for the speaker would do instead.
 - Where the passenger's own notes and someone else's bar or notes would each be enough, the card names the other person's.
 - The second kind of card closes when its list changes or is put away.
 - The third and fourth close when their advice has been followed or their passenger is drawn, when a named bar changes, and when named notes are put away or regain a choice, even one that was struck out after the card opened. Other changes leave them open. The focus goes back as it does after a hint.

@@ -48,6 +48,15 @@ pub fn Board.draw(edit self, passenger: Passenger, stay: Stay) {
   if @has_room(passenger, stay) { @bars[passenger] = stay }
 }
 
+// Erases any bar that's in the way first.
+pub fn Board.draw_over(edit self, passenger: Passenger, stay: Stay) {
+  for other in 0..@bars.size {
+    if @bars[other] is some(bar) and clash(bar, stay) { @erase(other) }
+  }
+
+  @draw(passenger, stay)
+}
+
 pub fn Board.erase(edit self, passenger: Passenger) {
   require passenger < @bars.size
   claim @bars == (old @bars).with_item_at(passenger, none)

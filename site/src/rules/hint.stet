@@ -22,7 +22,7 @@ spec fn Goal.is_true_of(self, stays: [Stay]) -> Bool {
 // left more, were it not for the people who are in the way.
 pub data Finding { step: Step, before: Options, after: Options, needs_free_bunk: Bool }
 
-spec fn Finding.grounds_hold(self, remarks: [Remark], stays: [Stay]) -> Bool {
+pub spec fn Finding.grounds_hold(self, remarks: [Remark], stays: [Stay]) -> Bool {
   @step.remark_holds(remarks, stays) and (never_clash(stays) or not @needs_free_bunk)
 }
 
@@ -233,15 +233,26 @@ fn Hint.follows_from(self, remarks: [Remark], take notes: Notes) -> Bool {
   @goal.is_met(remarks, notes) and @goal.objection(remarks, notes) == @objection
 }
 
-// A finding that doesn't own up to the rule of the bunks has to do without it.
 fn Finding.follows_from(self, remarks: [Remark], notes: Notes) -> Bool {
   claim every stays: List<Stay> {
     if result and admit(notes, stays) and @grounds_hold(remarks, stays) { @is_true_of(stays) }
   }
 
+  @after.includes(@retaken(remarks, notes))
+}
+
+// What the step leaves open if it starts from these notes. A finding that doesn't own up to the
+// rule of the bunks has to do without it.
+pub fn Finding.retaken(self, remarks: [Remark], notes: Notes) -> Options {
+  claim every stays: List<Stay> {
+    if admit(notes, stays) and @grounds_hold(remarks, stays) {
+      result.allows(stays[@step.passenger])
+    }
+  }
+
   who = @step.passenger
   candidates = if @needs_free_bunk { deduction.free_stays(who, notes) } else { notes[who].stays() }
-  @after.includes(@step.survivors(remarks, candidates, notes))
+  @step.survivors(remarks, candidates, notes)
 }
 
 proof fn findings_chain(findings: [Finding], remarks: [Remark], stays: [Stay]) {
@@ -426,12 +437,7 @@ pub fn Hint.follow(self, edit board: Board) {
 
   if @is_followed(board) { return }
   board.erase(@goal.passenger)
-  :draw(stay) = @goal.advice else return
-  for other in 0..board.bars.size {
-    if board.bars[other] is some(bar) and clash(bar, stay) { board.erase(other) }
-  }
-
-  board.draw(@goal.passenger, stay)
+  if @goal.advice is :draw(stay) { board.draw_over(@goal.passenger, stay) }
 }
 
 // Whether the hint can stay on show beside this board.

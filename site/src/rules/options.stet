@@ -85,6 +85,15 @@ pub fn Options.add(edit self, stay: Stay) {
   if not @leavings.has(stay.to) { @leavings.push(stay.to) }
 }
 
+// Leaves out each choice that's part of no stay, such as leaving where one has to board.
+pub fn Options.usable(self) -> Options {
+  claim every stay: Stay { result.allows(stay) == @allows(stay) }
+
+  var kept = Options { bunks: [], boardings: [], leavings: [] }
+  for stay in @stays() { kept.add(stay) }
+  kept
+}
+
 // Whether some choice of bunks gives the link's place this answer.
 fn place_can_be(answer: Bool, link: Link, mine: Options, theirs: Options) -> Bool {
   mine.bunks.any(my_bunk => theirs.bunks.any(bunk => link.place.holds(my_bunk, bunk) == answer))

@@ -1,8 +1,10 @@
 // Values that the tests of several modules share.
 import random { Rng }
 import ./board { Board }
+import ./choice { Topic, parts_of }
 import ./puzzle { Puzzle }
 import ./remark { Remark }
+import ./sheet { Sheet }
 import ./stay { Bunk, Stay, Train }
 
 pub const small_train = Train { compartments: 2, tiers: 2, legs: 4, passengers: 4 }
@@ -82,4 +84,20 @@ pub fn scribbled_board(puzzle: Puzzle, edit rng: Rng) -> Board {
   }
 
   board
+}
+
+// Notes that are anything from blank to nearly full, with a few true choices struck out.
+pub fn scribbled_notes(puzzle: Puzzle, edit rng: Rng) -> Sheet {
+  var paper = Sheet(puzzle.train)
+  for passenger, truth in puzzle.journey {
+    for topic in Topic.all {
+      zeal = rng.below(10)
+      for choice in topic.choices(puzzle.train) {
+        odds = if parts_of(truth).has(choice) { 50 } else { 10 }
+        if rng.below(odds) < zeal { paper.strike_out(passenger, [choice]) }
+      }
+    }
+  }
+
+  paper
 }

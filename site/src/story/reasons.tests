@@ -1,9 +1,13 @@
 import random
 import ../rules/board { Board }
+import ../rules/choice { parts_of }
 import ../rules/deduction { Step }
 import ../rules/hint { Hint }
+import ../rules/nudge { Premise }
 import ../rules/options { Options }
-import ../rules/samples { all_stays, scribbled_board, small_train }
+import ../rules/remark { Remark }
+import ../rules/samples { all_stays, scribbled_board, scribbled_notes, small_train }
+import ../rules/sheet { Sheet }
 import ../rules/stay { Stay, clash }
 import ./crossing { Service, Ticket }
 import ./reader { Berth, clause_allows, conclusion_allows }
@@ -167,5 +171,121 @@ test "a hint's conclusions are true as worded, and leave only the bar that it ad
     }
 
     expect board.solves(crossing.puzzle)
+  }
+}
+
+// Whether each passenger can be given one of their open stays so that the remark is true. This is a
+// slow model, which shares none of the game's reasoning.
+fn can_hold(remark: Remark, open: [List<Stay>]) -> Bool {
+  open[remark.speaker].any(mine => match remark.memory {
+    :own(detail) => detail.holds(mine)
+    :named(link, other) => open[other].any(theirs => link.holds(mine, theirs))
+    :counted(link, people) => {
+      var fewest = 0, most = 0
+      for other, stays in open {
+        if other == remark.speaker { continue }
+        fewest += Int(stays.all(theirs => link.holds(mine, theirs)))
+        most += Int(stays.any(theirs => link.holds(mine, theirs)))
+      }
+
+      fewest <= people <= most
+    }
+  })
+}
+
+fn read_premise(crossing: Crossing, premise: Premise) -> List<Stay> {
+  match premise {
+    :unnamed => all_stays(crossing.train())
+    :bar(stay) => [stay]
+    :notes(remaining) => {
+      words = summary(crossing, remaining) else panic("blank notes were named")
+      all_stays(crossing.train())
+        .filter(stay => conclusion_allows("So the chef {words}.", :chef, Berth(crossing, stay)))
+    }
+  }
+}
+
+// Whether what the finding quotes turns down every one of these stays for its passenger.
+fn turns_down(
+  crossing: Crossing,
+  finding: Finding,
+  stays: [Stay],
+  take open: List<List<Stay>>,
+) -> Bool {
+  who = finding.step.passenger
+  for stay in stays.filter(stay => open[who].has(stay)) {
+    open[who] = [stay]
+    if finding.needs_free_bunk and not may_be_free(who, stay, open) { continue }
+    index = finding.step.remark else return false
+    if can_hold(crossing.puzzle.remarks[index], open) { return false }
+  }
+
+  true
+}
+
+fn check_nudge(
+  crossing: Crossing,
+  finding: Finding,
+  given: [Premise],
+  before: Sheet,
+  after: Sheet,
+) {
+  (who, words) = (finding.step.passenger, conclusion(crossing, finding))
+  anywhere = all_stays(crossing.train())
+  kept =
+    anywhere.filter(stay => conclusion_allows(words, crossing.cast[who], Berth(crossing, stay)))
+  denied = anywhere.filter(stay => not kept.has(stay))
+
+  // What's named is enough for the conclusion, and nothing less is.
+  open = given.map(premise => read_premise(crossing, premise))
+  expect turns_down(crossing, finding, denied, open)
+  quoted = finding.step.remark.map(index => crossing.puzzle.remarks[index])
+  for passenger, premise in given {
+    // A step that applies a count to someone else has to be told where the speaker was, even if a
+    // search through the speaker's stays could find that out.
+    is_counter =
+      quoted is some(said) and said.speaker == passenger and said.memory is :counted(_, _)
+    if is_counter and passenger != who { continue }
+    var fewer = copy open
+    fewer[passenger] = anywhere
+    expect premise == :unnamed or not turns_down(crossing, finding, denied, fewer)
+  }
+
+  // The player's strikes stay. The new ones are in lists that the words mention, and mean the same.
+  expect after.strikes[..before.strikes.size] == before.strikes
+  expect after.notes_on(who).stays() == before.notes_on(who).stays().filter(stay => kept.has(stay))
+  for strike in after.strikes[before.strikes.size..] {
+    expect strike.passenger == who and not parts_of(crossing.puzzle.journey[who]).has(strike.choice)
+    expect match strike.choice {
+      :bunk(_) => words.contains(" was") or words.contains(" had one of ")
+      :boarding(_) => words.contains(" boarded ")
+      :leaving(_) => words.contains(" left ")
+    }
+  }
+}
+
+test "a nudge takes the first step that's news, names just enough, and strikes out what it says" {
+  set_time_limit(120s)
+  crossing = Crossing(Ticket { service: Service.all[each(0..4)], number: each(1..9) })
+  puzzle = crossing.puzzle
+  var rng = random.new(crossing.ticket.number)
+  noted = scribbled_notes(puzzle, edit rng)
+  for start in [Sheet(puzzle.train), Sheet { ..noted, board: scribbled_board(puzzle, edit rng) }] {
+    var paper = copy start
+    for _ in 0..25 * puzzle.journey.size {
+      offered = nudge.next_nudge(puzzle, paper) else break
+      before = copy paper
+      offered.follow(edit paper)
+      if offered is :nudge(step) and step.advice is :note(finding) {
+        whole = hint.next_hint(puzzle, before.board) else panic("there's no hint")
+        expect finding == whole.findings.first_where(found => {
+          before.notes_on(found.step.passenger).stays().any(stay => not found.after.allows(stay))
+        })
+
+        check_nudge(crossing, finding, step.given, before, paper)
+      }
+    }
+
+    expect paper.board.solves(puzzle)
   }
 }

@@ -1,0 +1,147 @@
+// A nudge is one step of help. Unlike a hint, it reads the player's notes, and writes in them.
+import ./choice { Choice, Topic, parts_of }
+import ./hint { Finding, Hint }
+import ./options { Options }
+import ./puzzle { Puzzle }
+import ./remark { Remark }
+import ./sheet { Sheet }
+import ./stay { Passenger, Stay, Train }
+
+// What a card shows of one passenger, and so takes for granted.
+pub type Premise = unnamed | bar(Stay) | notes(Options)
+
+pub type Advice = restore(Topic) | draw(Stay) | note(Finding)
+
+// `given` is by passenger.
+pub data Nudge { passenger: Passenger, advice: Advice, given: List<Premise> }
+
+pub type Help = hint(Hint) | nudge(Nudge)
+
+pub fn next_nudge(puzzle: Puzzle, paper: Sheet) -> Help? {
+  require paper.board.train == puzzle.train
+
+  whole = try hint.next_hint(puzzle, paper.board)
+  if whole.goal.advice is :erase(_) { return :hint(whole) }
+  if wrong_strike(puzzle, paper) is some(found) { return :nudge(found) }
+  if only_stay(paper) is some(found) { return :nudge(found) }
+
+  // If no step ruled anything out, the notes would allow only the bar that the steps lead to.
+  finding = whole.findings.first_where(step => is_news(step, paper))
+    else panic("a hint's steps add nothing to notes that settle nobody")
+  :nudge(Nudge {
+    passenger: finding.step.passenger,
+    advice: :note(finding),
+    given: premises(finding, puzzle.remarks, paper),
+  })
+}
+
+fn wrong_strike(puzzle: Puzzle, paper: Sheet) -> Nudge? {
+  for passenger, stay in puzzle.journey {
+    if parts_of(stay).first_where(part => paper.is_struck(passenger, part)) is some(wrong) {
+      return Nudge { passenger, advice: :restore(wrong.topic()), given: [] }
+    }
+  }
+
+  none
+}
+
+fn only_stay(paper: Sheet) -> Nudge? {
+  for passenger, bar in paper.board.bars {
+    if bar is not none { continue }
+    remaining = paper.notes_on(passenger)
+    [stay] = remaining.stays() else continue
+    var given = List.filled(paper.board.bars.size, Premise.unnamed)
+    given[passenger] = :notes(remaining)
+    return Nudge { passenger, advice: :draw(stay), given }
+  }
+
+  none
+}
+
+// What a conclusion rules out. It speaks only of the lists that its step has made shorter.
+fn ruled_out(finding: Finding, train: Train) -> List<Choice> {
+  (before, after) = (finding.before, finding.after)
+  var spoken_of = List<Choice>()
+  if after.bunks.size < before.bunks.size { spoken_of.append(Topic.bunk.choices(train)) }
+  if after.boardings.size < before.boardings.size {
+    spoken_of.append(Topic.boarding.choices(train))
+  }
+
+  if after.leavings.size < before.leavings.size { spoken_of.append(Topic.leaving.choices(train)) }
+  spoken_of.filter(choice => not choice.is_among(after))
+}
+
+// Whether the finding rules out a stay that the notes still allow.
+fn is_news(finding: Finding, paper: Sheet) -> Bool {
+  usable = paper.notes_on(finding.step.passenger).usable()
+  ruled_out(finding, paper.board.train).any(choice => choice.is_among(usable))
+}
+
+fn Premise.options(self, train: Train) -> Options {
+  match self {
+    :unnamed => Options.anywhere_on(train)
+    :bar(stay) => Options.only(stay)
+    :notes(remaining) => remaining.usable()
+  }
+}
+
+// Whether the step, taken afresh from just these premises, still reaches its conclusion.
+fn are_enough(given: [Premise], finding: Finding, remarks: [Remark], train: Train) -> Bool {
+  left = finding.retaken(remarks, given.map(premise => premise.options(train)))
+  ruled_out(finding, train).all(choice => not choice.is_among(left))
+}
+
+// The bars and notes that a step leans on.
+fn premises(finding: Finding, remarks: [Remark], paper: Sheet) -> List<Premise> {
+  train = paper.board.train
+  var given = List<Premise>()
+  for passenger, bar in paper.board.bars {
+    given.push(if bar is some(stay) { :bar(stay) } else { :notes(paper.notes_on(passenger)) })
+  }
+
+  // No earlier step was news, so the notes say all that the hint knew by this one.
+  if not are_enough(given, finding, remarks, train) {
+    panic("a nudge doesn't follow from the sheet")
+  }
+
+  while fewer_premises(given, finding, remarks, train) is some(fewer) { given = fewer }
+  given
+}
+
+// The premises, less one that the step can do without. It's none if they're all needed. The
+// passenger's own notes go first, so that a card still names whoever is in the way.
+fn fewer_premises(
+  given: [Premise],
+  finding: Finding,
+  remarks: [Remark],
+  train: Train,
+) -> List<Premise>? {
+  var found: List<Premise>? = none
+  for passenger, premise in given {
+    if premise == :unnamed or (found is not none and passenger != finding.step.passenger) {
+      continue
+    }
+
+    var fewer: List<Premise> = copy given
+    fewer[passenger] = :unnamed
+    if are_enough(fewer, finding, remarks, train) { found = fewer }
+  }
+
+  found
+}
+
+pub fn Help.follow(self, edit paper: Sheet) {
+  match self {
+    :hint(whole) => whole.follow(edit paper.board)
+    :nudge(step) => step.follow(edit paper)
+  }
+}
+
+fn Nudge.follow(self, edit paper: Sheet) {
+  train = paper.board.train
+  match @advice {
+    :restore(topic) => paper.restore(@passenger, topic.choices(train))
+    :draw(stay) => paper.board.draw_over(@passenger, stay)
+    :note(finding) => paper.strike_out(@passenger, ruled_out(finding, train))
+  }
+}
