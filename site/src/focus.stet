@@ -1,4 +1,4 @@
-// The hint's card borrows the focus, and gives it back when it closes.
+// A hint's or a nudge's card borrows the focus, and gives it back when it closes.
 import browser
 
 var asked_from: HTMLElement? = none

@@ -1,24 +1,43 @@
-// The hint that's on show. It gives a little more away each time that it's asked.
+// The hint or nudge that's on show. It gives a little more away each time that it's asked.
 import ./focus
 import ./game
 import ./pen
-import ./rules/hint { Hint }
+import ./rules/hint
+import ./rules/nudge { Help }
+import ./rules/sheet { Sheet }
 
-pub var offered: Hint? = none
+pub var offered: Help? = none
 pub var is_explained = false
 
-// A hint stays while the player works on it. It goes once they've done what it says, or taken away
-// a bar that it started from.
-task retire_hint {
-  run while @offered is some(current) and not current.applies_to(game.written.board)
+// The sheet as it was before its latest change.
+var last_seen: Sheet? = none
 
-  dismiss()
+// A card stays while the player works on it. It goes once they've done what it says, or taken away
+// something that it started from.
+task retire_card {
+  restart on game.written
+
+  if @offered is some(current)
+      and @last_seen is some(before)
+      and not current.outlasts(before, game.written) {
+    dismiss()
+  }
+
+  @last_seen = game.written
 }
 
-pub fn ask() {
-  next = hint.next_hint(game.current.puzzle, game.written.board) else return
+pub fn ask_for_hint() {
+  if hint.next_hint(game.current.puzzle, game.written.board) is some(next) { offer(:hint(next)) }
+}
+
+pub fn ask_for_nudge() {
+  if nudge.next_nudge(game.current.puzzle, game.written) is some(next) { offer(next) }
+}
+
+fn offer(next: Help) {
+  @last_seen = game.written
   game.note_help()
-  pen.select(next.goal.passenger)
+  pen.select(next.passenger())
   @is_explained = @offered == next
   @offered = next
 }
@@ -28,7 +47,7 @@ pub fn explain() { @is_explained = true }
 pub fn follow() {
   current = @offered else return
   var paper = copy game.written
-  current.follow(edit paper.board)
+  current.follow(edit paper)
   game.write(paper)
 }
 

@@ -145,3 +145,52 @@ fn Nudge.follow(self, edit paper: Sheet) {
     :note(finding) => paper.strike_out(@passenger, ruled_out(finding, train))
   }
 }
+
+// Whether the card can stay on show through this change to the sheet.
+pub fn Help.outlasts(self, before: Sheet, after: Sheet) -> Bool {
+  match self {
+    :hint(whole) => whole.applies_to(after.board)
+    :nudge(step) => not step.is_spent(before, after) and step.keeps_premises(before, after)
+  }
+}
+
+fn Nudge.is_spent(self, before: Sheet, after: Sheet) -> Bool {
+  (who, train) = (@passenger, after.board.train)
+  after.board.has_bar(who) or match @advice {
+    :restore(topic) =>
+      topic.choices(train).any(choice => after.is_struck(who, choice) != before.is_struck(who, choice))
+    :draw(_) => false
+
+    // Nothing is news to notes that allow no stay, so those have to follow it to the letter.
+    :note(finding) => if after.notes_on(who).stays().is_empty() {
+      ruled_out(finding, train).all(choice => after.is_struck(who, choice))
+    } else {
+      not is_news(finding, after)
+    }
+  }
+}
+
+fn Nudge.keeps_premises(self, before: Sheet, after: Sheet) -> Bool {
+  every passenger, premise in @given {
+    match premise {
+      :unnamed => true
+      :bar(stay) => after.board.bars[passenger] == stay
+      :notes(_) => not after.board.has_bar(passenger)
+        and before.notes_on(passenger).includes(after.notes_on(passenger))
+    }
+  }
+}
+
+pub fn Help.passenger(self) -> Passenger {
+  match self {
+    :hint(whole) => whole.goal.passenger
+    :nudge(step) => step.passenger
+  }
+}
+
+pub fn Help.quotes(self, remark: Size) -> Bool {
+  match self {
+    :hint(whole) => whole.remarks().has(remark)
+    :nudge(step) => step.advice is :note(finding) and finding.step.remark == remark
+  }
+}

@@ -5,7 +5,8 @@ ol, ul { display: grid; gap: 0.45rem; margin: 0.4rem 0 0.8rem; padding: 0; list-
 li { display: grid; grid-template-columns: 1.7rem 1fr; place-items: center; gap: 0 0.55rem; margin: 0 }
 p { justify-self: start; margin: 0 }
 .given { margin-bottom: 0.55rem; padding-bottom: 0.55rem; border-bottom: 1px solid var(--brass) }
-.given p, .cited { font: 0.97rem/1.25 var(--font-heading) }
+.upshot { margin: 0.4rem 0 0.8rem }
+.given p, .cited, .upshot:not(.conclusion) { font: 0.97rem/1.25 var(--font-heading) }
 .conclusion { grid-column: 2; color: var(--claret); font-size: 0.85rem; font-weight: 600; line-height: 1.35 }
 
 /* The grid stays at the top of a narrow screen, so the hint has to stop below it. */

@@ -42,6 +42,7 @@ ul { display: grid; flex: 3 1 9.5rem; align-content: start; gap: 0.35rem; margin
 .mention small { grid-column: 2; font: 0.76rem/1.3 var(--font-sans) }
 .kept { color: var(--faded-ink) }
 .broken { color: var(--broken) }
+.quoted { border-radius: 3px; background: #fdeab4; box-shadow: 0 0 0 2px #fdeab4 }
 
 /* The grid stays at the top of a narrow screen, so the focus has to stop below it. */
 @media (max-width: 56rem) and (min-height: 36rem) {

@@ -1,6 +1,7 @@
 // The picked passenger's notes: three lists to strike things out of, and the remarks to go by.
 import ../art/people { Portrait }
 import ../game
+import ../hinting
 import ../pen
 import ../rules/choice { Choice, Topic }
 import ../rules/remark { Remark }
@@ -43,16 +44,16 @@ pub view Notes() {
     </div>
     <ul aria-label="Remarks by or about the {character.name}">
       for index, remark in game.current.puzzle.remarks if remark.mentions(pen.selected) key index {
-        <Mention remark={remark}/>
+        <Mention remark={remark} is_quoted={hinting.offered is some(card) and card.quotes(index)}/>
       }
     </ul>
   </section>
 }
 
-view Mention(remark: Remark) {
+view Mention(remark: Remark, is_quoted: Bool) {
   live verdict = game.written.board.verdict(remark)
 
-  <li class="mention {@verdict.name}">
+  <li class="mention {@verdict.name}" class.quoted={is_quoted}>
     <VerdictMark verdict={@verdict}/>
     <p><b>"{game.current.cast[remark.speaker].title}: "</b>{wording.quote(game.current, remark)}</p>
     if passengers.shows_meanings { <small>{wording.meaning(game.current, remark)}</small> }

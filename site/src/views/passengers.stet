@@ -58,7 +58,7 @@ view Card(passenger: Passenger, character: Character) {
       for index, remark in game.current.puzzle.remarks if remark.speaker == passenger key index {
         <Line
           remark={remark}
-          is_hinted={hinting.offered is some(hint) and hint.remarks().has(Size(index))}
+          is_hinted={hinting.offered is some(card) and card.quotes(index)}
         />
       }
     </ul>

@@ -8,12 +8,13 @@ import ../hinting
 import ../pen
 import ../rules/sheet { Sheet }
 
-pub type Tool = hint | pencil | erase | undo | redo | clear | next_passenger | cancel
+pub type Tool = hint | nudge | pencil | erase | undo | redo | clear | next_passenger | cancel
 
 pub const commands = [
   Command { id: Tool.next_passenger, label: "Next passenger", keys: "n" },
   Command { id: Tool.pencil, label: "Pencil", keys: "p" },
   Command { id: Tool.erase, label: "Erase", keys: "e" },
+  Command { id: Tool.nudge, label: "Nudge", keys: "g" },
   Command { id: Tool.hint, label: "Hint", keys: "h" },
   Command { id: Tool.undo, label: "Undo", keys: "mod+z" },
   Command { id: Tool.redo, label: "Redo", keys: "mod+shift+z" },
@@ -31,8 +32,8 @@ live blank = Sheet(game.current.train())
 pub fn use_tool(tool: Tool) {
   pen.cancel()
   match tool {
-    :hint => {
-      hinting.ask()
+    :hint | :nudge => {
+      if tool == :hint { hinting.ask_for_hint() } else { hinting.ask_for_nudge() }
       focus.lend_to_card()
       Window.scroll_to("hint")
     }
@@ -69,6 +70,9 @@ pub view Toolbar() {
       <ToolButton tool={:clear} label="Clear the grid" disabled={@blank == game.written}>
         <Icon name={icons.trash}/>
       </ToolButton>
+      <button class="nudge" disabled={game.is_solved} on.click={use_tool(:nudge)}>
+        <Icon name={icons.footprints}/>"Nudge"
+      </button>
       <button class="primary" disabled={game.is_solved} on.click={use_tool(:hint)}>
         <Icon name={icons.lightbulb}/>"Hint"
       </button>
@@ -84,7 +88,7 @@ view ToolButton(tool: Tool, label: Str, children: view(), ...button) {
 
 // The cards may have scrolled out of sight, so everyone can be picked from here too.
 view Roster() {
-  <div class="roster" role="group" aria-label="Who to draw">
+  <div class="roster" role="group" aria-label="Who to draw" style.--passengers={game.current.cast.size}>
     for passenger, character in game.current.cast key passenger {
       <button
         class="plain"
