@@ -220,3 +220,36 @@ test "a nudge closes when another tab restores a choice that it leans on, or the
   click_each(tab, ["Nudge", "Milk Train No. 1", "Milk Train No. 2, not started"])
   expect card(tab) == []
 }
+
+test "on the largest train a nudge, the grid and the lists are in view, and the eleventh draws" {
+  set_time_limit(180s)
+  tab = open_tab("/?train=grand&no=37")
+  tab.resize(1280, 800)
+  for _ in 0..2 { _ = take_step(tab) }
+  click_each(tab, ["Nudge", "Talk me through it"])
+  expect card(tab)[1..] == [
+    "Your notes on the detective: was in compartment 3.",
+    "Detective: “I could hear the astronomer through the wall, level with my ear, counting comets.”",
+    "So the astronomer was in compartment 2.",
+  ]
+  expect tab.is_visible("Notes on the astronomer")
+  for part in ["h1", ".hint", ".berth-list", ".notes .lists"] {
+    box = tab.bounding_box(css(part))
+    expect box.y >= 0.0 and box.y + box.height <= 800.0
+  }
+
+  tab.resize(360, 740)
+  tab.click("Nudge")
+  (grid, shown) = (tab.bounding_box(css(".berth-list")), tab.bounding_box(css(".hint")))
+  expect grid.y + grid.height <= shown.y and shown.y + shown.height <= 740.0
+  expect not tab.overflows_horizontally(css("html"))
+    and not tab.overflows_horizontally(css(".toolbar"))
+
+  for _ in 3..=10 {
+    for key in ["g", "g"] { tab.press(key) }
+    tab.click("Note that")
+  }
+
+  click_each(tab, ["Nudge", "Draw that bar"])
+  expect whereabouts(tab) == ["Judge: middle 2, Arden to Dovra"]
+}

@@ -35,8 +35,28 @@ pub view Help(on.close) {
         "A remark gets a tick or a cross once you’ve drawn the people in it, or everyone if it counts people. A cross may come sooner, but not always."
       </li>
     </ul>
+    <h3>"Notes"</h3>
+    <ul>
+      <li>
+        "The picked passenger’s notes list their bunks, where they could board and where they could leave. Press a choice to strike it out, and again to restore it."
+      </li>
+      <li>
+        "Press “only” to keep just that choice in its list. Press a compartment’s number, or a height, to strike out all its bunks."
+      </li>
+      <li>
+        "Nothing is struck out for you, and notes never cost a star. They’re put away while their passenger has a bar. Erase once to get them back, and again to blank them."
+      </li>
+    </ul>
+    <h3>"If you’re stuck"</h3>
+    <ul>
+      <li>
+        "Nudge reads your bars and notes, and gives you one step: a slip to put right, something to note, or a bar that your notes have settled."
+      </li>
+      <li>"Hint gives you every step to the next bar, and reads no notes."</li>
+      <li>"Either one costs the crossing’s star."</li>
+    </ul>
     <h3>"Keys"</h3>
-    <p>"In the grid, the arrow keys move and Enter taps."</p>
+    <p>"In the grid, the arrow keys move and Enter taps. In the notes, Tab moves and Enter presses."</p>
     <shortcuts.Sheet commands={toolbar.commands}/>
   </dialog.Dialog>
 }

@@ -3,6 +3,8 @@ import random
 import test_tabs { BrowserTab, css, open_tab }
 import ../playing { draw, open_game }
 import ../rules/samples { scribbled_board }
+import ../rules/nudge
+import ../rules/sheet { Sheet }
 import ../story/crossing { Crossing, Service, Ticket }
 
 with test_tabs
@@ -156,4 +158,43 @@ test "every hint of a whole game quotes what each of its steps relies on" {
   )
   expect seen.any(offered => offered.objection is some(last) and last.remark is none)
   expect seen.any(offered => offered.objection?.remark is not none and offered.remarks().size > 1)
+}
+
+fn nudges_lines(played: Crossing, offered: Nudge, finding: Finding) -> List<Text> {
+  var lines = List<Text>()
+  for passenger, character in played.cast {
+    match offered.given[passenger] {
+      :unnamed => {}
+      :bar(stay) => lines.push("Your bar for the {character.name}: {names.stay(played, stay)}.")
+      :notes(left) => {
+        words = reasons.summary(played, left) else panic("blank notes were named")
+        lines.push("Your notes on the {character.name}: {words}.")
+      }
+    }
+  }
+
+  if finding.step.remark is some(index) { lines.push(citation(played, index)) }
+  if finding.needs_free_bunk or finding.step.remark is none { lines.push(bunk_rule) }
+  lines + [reasons.conclusion(played, finding)]
+}
+
+test "every nudge of a whole game names and quotes what its step relies on" {
+  set_time_limit(180s)
+  played = Crossing(Ticket { service: :mail, number: 6 })
+  var paper = Sheet(played.train()), seen = List<Finding>()
+  tab = open_game(played, paper.board)
+  while nudge.next_nudge(played.puzzle, paper) is some(:nudge(offered)) {
+    tab.click("Nudge")
+    if offered.advice is :note(finding) {
+      tab.click("Talk me through it")
+      expect tab.texts(css(".hint li p")) == nudges_lines(played, offered, finding)
+      seen.push(finding)
+    }
+
+    tab.click(if offered.advice is :note(_) { "Note that" } else { "Draw that bar" })
+    Help.nudge(offered).follow(edit paper)
+  }
+
+  expect tab.is_visible("Solved. The berth list is whole again.")
+  expect seen.any(finding => finding.step.remark is none)
 }

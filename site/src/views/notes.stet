@@ -30,11 +30,7 @@ pub view Notes() {
       <Portrait character={character}/>
       <h2 id="notes-title">"Notes on the {character.name}"</h2>
       <small>
-        if @is_put_away {
-          "Put away until you erase their bar."
-        } else {
-          "Strike out what can’t be."
-        }
+        if @is_put_away { "Put away while drawn." } else { "Strike out what can’t be." }
       </small>
     </header>
     <div class="lists">

@@ -54,7 +54,7 @@ test "notes are put away under a bar, and Erase and Clear treat them as marks" {
   tab.click("Strike out leaving at Cray")
   draw(tab, "Detective", 0, 0, 1)
   expect struck(tab) == [] and tab.is_disabled("Strike out upper 1")
-  expect tab.is_visible("Put away until you erase their bar.")
+  expect tab.is_visible("Put away while drawn.")
   tab.click("Erase the detective")
   expect struck(tab) == ["left at Cray"]
   tab.click(each("Erase the detective", "Clear the grid"))
