@@ -11,7 +11,7 @@ pub type Advice = draw(Stay) | erase(Stay)
 pub data Goal { passenger: Passenger, advice: Advice }
 
 // Whether this journey has the bar that's to be drawn, or lacks the one that's to be erased.
-spec fn Goal.is_true_of(self, stays: [Stay]) -> Bool {
+pub spec fn Goal.is_true_of(self, stays: [Stay]) -> Bool {
   match @advice {
     :draw(stay) => stays.get(@passenger) == stay
     :erase(stay) => stays.get(@passenger) != stay

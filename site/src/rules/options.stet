@@ -88,10 +88,14 @@ pub fn Options.add(edit self, stay: Stay) {
 // Leaves out each choice that's part of no stay, such as leaving where one has to board.
 pub fn Options.usable(self) -> Options {
   claim every stay: Stay { result.allows(stay) == @allows(stay) }
+  claim @includes(result)
 
-  var kept = Options { bunks: [], boardings: [], leavings: [] }
-  for stay in @stays() { kept.add(stay) }
-  kept
+  stays = @stays()
+  Options {
+    bunks: @bunks.filter(bunk => stays.any(stay => stay.bunk == bunk)),
+    boardings: @boardings.filter(station => stays.any(stay => stay.from == station)),
+    leavings: @leavings.filter(station => stays.any(stay => stay.to == station)),
+  }
 }
 
 // Whether some choice of bunks gives the link's place this answer.

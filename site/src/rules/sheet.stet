@@ -127,6 +127,11 @@ pub fn Sheet.restore(edit self, passenger: Passenger, choices: [Choice]) {
 // Leaves this choice alone in its list, even if it was struck out.
 pub fn Sheet.keep_only(edit self, passenger: Passenger, kept: Choice) {
   claim @differs_only_in_notes(old self, passenger)
+  claim @board.has_bar(passenger) or every choice: Choice {
+    is_rival = choice.topic() == kept.topic() and choice.is_among(Options.anywhere_on(@board.train))
+    @is_struck(passenger, choice)
+      == (choice != kept and (is_rival or (old self).is_struck(passenger, choice)))
+  }
 
   @restore(passenger, [kept])
   @strike_out(passenger, kept.topic().choices(@board.train).filter(choice => choice != kept))

@@ -56,7 +56,9 @@ pub view Help(on.close) {
       <li>"Either one costs the crossing’s star."</li>
     </ul>
     <h3>"Keys"</h3>
-    <p>"In the grid, the arrow keys move and Enter taps. In the notes, Tab moves and Enter presses."</p>
+    <p>
+      "In the grid, the arrow keys move and Enter taps. In the notes, Tab moves and Enter presses."
+    </p>
     <shortcuts.Sheet commands={toolbar.commands}/>
   </dialog.Dialog>
 }

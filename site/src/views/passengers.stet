@@ -56,10 +56,7 @@ view Card(passenger: Passenger, character: Character) {
     if @summary is some(words) { <p class="noted">"Notes: {words}."</p> }
     <ul>
       for index, remark in game.current.puzzle.remarks if remark.speaker == passenger key index {
-        <Line
-          remark={remark}
-          is_hinted={hinting.offered is some(card) and card.quotes(index)}
-        />
+        <Line remark={remark} is_hinted={hinting.offered is some(card) and card.quotes(index)}/>
       }
     </ul>
   </article>

@@ -88,7 +88,12 @@ view ToolButton(tool: Tool, label: Str, children: view(), ...button) {
 
 // The cards may have scrolled out of sight, so everyone can be picked from here too.
 view Roster() {
-  <div class="roster" role="group" aria-label="Who to draw" style.--passengers={game.current.cast.size}>
+  <div
+    class="roster"
+    role="group"
+    aria-label="Who to draw"
+    style.--passengers={game.current.cast.size}
+  >
     for passenger, character in game.current.cast key passenger {
       <button
         class="plain"
