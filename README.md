@@ -67,19 +67,24 @@ These are all about values. Each stops short of the English and the screen.
 - A grid counts as solved exactly when everyone is drawn and every remark is true of the bars.
 - A tick or a cross is right however you draw the remaining bars. Any remark but a count gets one once the people in it are drawn.
 - The pencil and the eraser change only the chosen passenger's marks, and none while that passenger has a bar (rules/sheet.stet).
+- Striking out, restoring, keeping only one choice and erasing change just the choices that they're given, in that passenger's notes, and none while those are put away. The first three change no bar or mark. Notes allow exactly the stays on the train that have no struck choice (rules/sheet.stet). Which choices each button passes is only tested.
 - A hint only advises drawing a true bar or erasing a false one, and none of its steps rules out anyone's true stay (rules/hint.stet).
 - What a hint cites is enough. Each step follows from the steps before it and its own remark, with rule 2 only if the step is marked as needing that. The hint's first list is enough for all its steps and its advice. Both take for granted the bars that the hint names and nothing else on the grid, and the advice rests on a check at run time, below.
 - A hint names only bars that you've drawn and that are true, and counts as applying only to a grid that still has them all. Closing its card once it doesn't, and leaving it open otherwise, are only tested.
 - Following a hint draws or erases the advised bar. It removes nobody else's unless that's in the way, and never a true one, whatever you've drawn since.
-- The logbook gives back the bars and marks that were recorded in it, and recording one crossing changes no other. Help is recorded against a crossing only if it's noted before the first solve, and a solve is never forgotten. Its list of departures has every crossing with a bar, a mark or a solve (story/logbook.stet). Keeping the logbook in the browser, noting help when it's given, and awarding the star are only tested.
+- Following a nudge never strikes out a true choice, draws a false bar or removes a true one, whatever you've written since (rules/nudge.stet).
+- A nudge names only your own bars, and notes that aren't put away. What it names and quotes is enough for all that it strikes out, or the bar that it draws. For a step, that rests on a check at run time, below.
+- Until the grid is solved, each nudge that's followed at once gains ground: it erases a false bar, draws a true one, restores a true choice, or strikes out a new choice and restores none. With the rule that it does no harm, that can't go on for ever, which gives rule 6. That last inference isn't itself a claim, and that a nudge is found rests on a check at run time.
+- The logbook gives back the bars, marks and strikes that were recorded in it, and recording one crossing changes no other. Help is recorded against a crossing only if it's noted before the first solve, and a solve is never forgotten. Its list of departures has every crossing with a bar, a mark, a strike or a solve (story/logbook.stet). Keeping the logbook in the browser, noting help when it's given, and awarding the star are only tested.
 - Of the entries that were read from a saved logbook, one is dropped only for another that names the same crossing and got at least as far (story/recovery.stet). Reading them is only tested.
 
 ### Checked at run time
 
-The two searches aren't trusted. Their answers are checked on every call, and it's the checks that are proved. A failed check would panic, and not show something false.
+The searches aren't trusted. Their answers are checked on every call, and it's the checks that are proved. A failed check would panic, and not show something false.
 
 - Each invented puzzle is checked to have true remarks that settle it.
 - A hint is checked to have been found unless the grid is solved, and its steps to reach its advice.
+- A nudge of the fourth kind is checked to have found a step, and that step to follow from your bars and notes.
 
 ### Only tested
 
@@ -87,13 +92,17 @@ The two searches aren't trusted. Their answers are checked on every call, and it
 - That a hint's conclusions, as worded, rule out just what its steps do, and that a step quotes a remark only if that rules something out. The same reader follows them through whole games.
 - That a hint needs every bar that it names. It's proved to keep none that its own check could spare, but only a test shows that the check isn't too strict: through whole games, it takes the steps again without each named bar.
 - That the hint card prints the named bars and what the hint cites, in its first list and at each step, through a game on each train.
+- That a nudge comes in the right order, takes the first step that's news, strikes out just what its words rule out, and keeps your other strikes. Also that a summary of notes says just what they allow.
+- That a nudge needs all that it names. It's proved to keep nothing that its own check could spare. Through whole games, a slow model in story/reasons.tests reads the card's words and tries the step without each bar or set of notes, except the speaker's when a count is applied to someone else.
+- That a nudge's card prints what it names and quotes, and when it closes.
+- That a logbook from before there were notes opens whole.
 - That the generator always comes up with a puzzle. Small puzzles are also compared with a search of every journey.
 - That a link keeps its meaning. The bunks, stations, sights, cast and remarks are pinned for 50 crossings of each train.
 - That damage to one saved entry costs no other crossing anything, unless it comes to name that crossing, and that a loss is reported (story/recovery.stet). The tests damage an entry at every place, and cut the logbook short at every length.
-- That the search for a hint always finds one.
+- That the search for a hint or a nudge always finds one. Nudges are followed to the end from random bars and notes.
 - That a count gets its tick or cross, at the latest when the grid is full.
 - That the carriage rocks, and is still when the film is paused, at a station or with reduced motion. Page tests hold CSS animations still, so test/rocking.mjs watches the built page in Chromium.
-- Everything else on the screen: gestures, keys, the focus, undo in one tab or two, saving, addresses, that pencil marks fit their cells, that the sights' names are clear of each other, and who is in which bunk in the film.
+- Everything else on the screen: gestures, keys, the focus, undo in one tab or two, saving, addresses, that pencil marks fit their cells, that from 360 px up each choice in the notes is at least 32 px each way with no sideways scrolling, that the sights' names are clear of each other, and who is in which bunk in the film.
 
 ## The code
 
@@ -101,7 +110,7 @@ It's all in site/src, with each file's tests and styles beside it.
 
 | Where | What |
 |-|-|
-| rules/ | Stays, remarks, deduction, the generator, the board, hints and gestures |
+| rules/ | Stays, remarks, deduction, the generator, the board, notes, hints, nudges and gestures |
 | story/ | Names and wording, the four trains, the saved logbook and the film's script |
 | game.stet, pen.stet, hinting.stet, focus.stet | The page's state |
 | app.stet, views/ | The page |
@@ -109,4 +118,4 @@ It's all in site/src, with each file's tests and styles beside it.
 
 A link or a saved grid names its puzzle only by train and number. So a change to the generator, or to the hints by which it grades puzzles, changes what they refer to. The tests in story/crossing.tests watch for that. Rewording a remark is safe for links, but story/reader.tests has to learn the new sentence.
 
-Of Stet's parts, the page uses the look, icons, dialog, toasts, tooltips, shortcuts and extra/undo. It leaves out extra/data_table, since the grid is a surface on which bars span columns, and has no records to sort or filter. It leaves out extra/sortable, which reorders rows, where these bars are resized and placed freely.
+Of Stet's parts, the page uses the look, icons, dialog, toasts, tooltips, shortcuts and extra/undo. It leaves out extra/data_table, since the grid is a surface on which bars span columns, and has no records to sort or filter. It leaves out extra/sortable, which reorders rows, where these bars are resized and placed freely. It leaves out widgets/list_keys, since the notes are plain buttons, two to a choice, and Tab reaches them all.
