@@ -103,6 +103,8 @@ fn one_for_each_crossing(entries: [Entry]) -> List<Entry> {
   var best = Map<Ticket, Entry>()
   for at, entry in entries {
     invariant every ticket, kept in best { kept.ticket == ticket }
+
+    // Each entry so far has been kept, or has given way to one that got as far.
     invariant every seen in entries[..at] {
       best.get(seen.ticket) is some(kept) and Int(kept.progress()) >= Int(seen.progress())
     }
