@@ -199,8 +199,10 @@ fn read_premise(crossing: Crossing, premise: Premise) -> List<Stay> {
     :bar(stay) => [stay]
     :notes(remaining) => {
       words = summary(crossing, remaining) else panic("blank notes were named")
-      all_stays(crossing.train())
+      allowed = all_stays(crossing.train())
         .filter(stay => conclusion_allows("So the chef {words}.", :chef, Berth(crossing, stay)))
+      expect allowed == all_stays(crossing.train()).filter(stay => remaining.allows(stay))
+      allowed
     }
   }
 }
