@@ -31,6 +31,16 @@ It's a web page of HTML and SVG, written in Stet. Stet's pages are experimental,
 - The notes allow each stay that has a remaining bunk, a remaining boarding station and a later remaining leaving station. The passenger's card sums up the lists that have strikes, or says that no stay is left.
 - Beside the notes, or under them where there's no room, are all the remarks that the passenger makes or is named in.
 - Like pencil marks, notes are put away while their passenger has a bar, and come back when it's erased. **Erase** takes the bar, or if there's none, the marks and the notes together. Notes are cleared, saved, shared between tabs and protected from damage as marks are, and make a crossing count as started. A logbook from before there were notes opens whole, with no warning.
+- The picked passenger's card has **Show notes**, which scrolls the notes into view, clear of the grid, and takes the focus there. If the window is too low for both, it shows the top of the notes.
+
+### Draw from notes
+
+**Draw from notes** (D) draws everyone who has no bar and whose notes allow just one stay, whoever is picked. It takes the notes as they are, right or wrong, and costs no star. A brief message names those drawn, in the order of the cards.
+
+- The new bars are like any others, and one Undo takes back the whole press. The picked passenger and the pencil stay as they were.
+- **Someone whose one stay has a bar in its way isn't drawn.** The ticket says “everyone”, but no bunk holds two people, and no bar may be moved. Their notes say that a bar is in the way. Where two people's stays clash with each other, the earlier card is drawn.
+- The button is disabled, and D does nothing, when a press would draw nobody.
+- If a press disables the control that held the focus, the focus goes to the grid. That's the button itself, or with D, a choice in notes that are now put away.
 
 ### Nudges
 
@@ -55,6 +65,9 @@ It's a web page of HTML and SVG, written in Stet. Stet's pages are experimental,
 4. Together the remarks settle all the bars.
 5. A nudge never strikes out a true choice or draws a false bar, and what its card shows is enough for all that it strikes out.
 6. From any bars and notes, following nudges alone solves the crossing.
+7. Each bar that's drawn from notes is the one stay which that passenger's notes allow, and no bar that's already on the grid is moved or erased.
+8. Drawing from notes gives nothing away: whom it draws, and what it says, never depend on the hidden journey.
+9. One Undo takes back a whole press of Draw from notes.
 
 The brief leaves the remarks open, so these are decided here. “Above” and “below” mean the very next bunk, on at least one shared leg. “Through the wall” means the same height in the next compartment. Counts are exact. Bunks may stand empty.
 
