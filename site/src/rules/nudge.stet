@@ -138,7 +138,7 @@ fn only_stay(paper: Sheet) -> Nudge? {
   for passenger, bar in paper.board.bars {
     if bar is not none { continue }
     remaining = paper.notes_on(passenger)
-    [stay] = remaining.stays() else continue
+    stay = remaining.only_stay() else continue
     var given = List.filled(paper.board.bars.size, Premise.unnamed)
     given[passenger] = :notes(remaining)
     return Nudge { passenger, advice: :draw(stay), given }

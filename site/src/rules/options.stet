@@ -74,6 +74,18 @@ pub fn Options.stays(self) -> List<Stay> {
   stays
 }
 
+// The one stay that's allowed, if there's just one. Unlike `settled`, it overlooks choices that are
+// part of no stay, such as leaving before one has boarded.
+pub fn Options.only_stay(self) -> Stay? {
+  claim every stay: Stay {
+    (result == stay) == every other: Stay { @allows(other) == (other == stay) }
+  }
+
+  stays = @stays()
+  first = try stays.first()
+  if stays.all(stay => stay == first) { first } else { none }
+}
+
 pub fn Options.add(edit self, stay: Stay) {
   claim @allows(stay)
   claim every other: Stay {

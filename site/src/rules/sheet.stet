@@ -136,3 +136,27 @@ pub fn Sheet.keep_only(edit self, passenger: Passenger, kept: Choice) {
   @restore(passenger, [kept])
   @strike_out(passenger, kept.topic().choices(@board.train).filter(choice => choice != kept))
 }
+
+// The bar that a passenger's notes call for, if they have none yet and the notes allow just one.
+fn Sheet.noted_stay(self, passenger: Passenger) -> Stay? {
+  if @board.has_bar(passenger) { none } else { @notes_on(passenger).only_stay() }
+}
+
+// Whether a passenger's notes allow just one stay, and someone else's bar is in its way.
+pub fn Sheet.is_crowded_out(self, passenger: Passenger) -> Bool {
+  @noted_stay(passenger) is some(stay) and not @board.has_room(passenger, stay)
+}
+
+// Draws everyone whose notes allow just one stay, if there's room, and returns who they were. A
+// sheet doesn't know the hidden journey, so this can give nothing away.
+pub fn Sheet.draw_from_notes(edit self) -> List<Passenger> {
+  var drawn = List<Passenger>()
+  for passenger in 0..@board.bars.size {
+    if @noted_stay(passenger) is some(stay) and @board.has_room(passenger, stay) {
+      @board.draw(passenger, stay)
+      drawn.push(passenger)
+    }
+  }
+
+  drawn
+}
