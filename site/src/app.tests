@@ -113,6 +113,7 @@ test "the rules can be read, and keys don't reach the grid behind them" {
   tab.click("How to play")
   expect tab.is_visible("Each passenger kept one bunk for one unbroken run of legs.")
   expect tab.has_text(css("dialog"), "Press a choice to strike it out")
+  expect tab.has_text(css("dialog"), "“Draw from notes” draws everyone")
   expect tab.has_text(css("dialog"), "Nudge reads your bars and notes")
   tab.press("e")
   tab.press("escape")

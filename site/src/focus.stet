@@ -1,4 +1,5 @@
-// A hint's or a nudge's card borrows the focus, and gives it back when it closes.
+// A hint's or a nudge's card borrows the focus, and gives it back when it closes. A focus that has
+// nowhere else to be goes to the grid.
 import browser
 
 var asked_from: HTMLElement? = none
@@ -23,7 +24,20 @@ pub action give_back() {
   await next_draw()
   if @asked_from is some(place) and place.is_connected and not place.matches(":disabled") {
     place.focus()
-  } else if document.query_selector(".cell[tabindex='0']") is some(cursor) {
-    cursor.focus()
+  } else {
+    go_to_grid()
   }
+}
+
+// Call this along with a change that may disable the control that has the focus.
+pub action rescue_if_disabled() {
+  restart if running
+
+  place = document.active_element else return
+  await next_draw()
+  if place.matches(":disabled") { go_to_grid() }
+}
+
+fn go_to_grid() {
+  if document.query_selector(".cell[tabindex='0']") is some(cursor) { cursor.focus() }
 }

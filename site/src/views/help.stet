@@ -46,6 +46,9 @@ pub view Help(on.close) {
       <li>
         "Nothing is struck out for you, and notes never cost a star. They’re put away while their passenger has a bar. Erase once to get them back, and again to blank them."
       </li>
+      <li>
+        "“Draw from notes” draws everyone whose notes allow just one stay, unless another bar is in the way. It takes your notes as they are, right or wrong, and costs no star."
+      </li>
     </ul>
     <h3>"If you’re stuck"</h3>
     <ul>

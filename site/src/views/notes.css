@@ -1,8 +1,10 @@
 .notes { display: flex; flex-wrap: wrap; gap: 0.4rem 0.7rem; padding: 0.55rem 0.7rem 0.7rem }
-header { display: flex; flex-wrap: wrap; align-items: center; gap: 0 0.55rem; width: 100% }
-header :global(.portrait) { width: 1.7rem }
-h2 { flex: auto; margin: 0; font: 700 1.05rem/1.2 var(--font-heading) }
+header { display: flex; align-items: center; gap: 0.55rem; width: 100% }
+header :global(.portrait) { flex: none; width: 1.7rem }
+header div { display: flex; flex: 1 0 min-content; flex-wrap: wrap; align-items: baseline; gap: 0 0.55rem }
+h2 { margin: 0; font: 700 1.05rem/1.1 var(--font-heading); white-space: nowrap }
 small { color: var(--faded-ink); font: italic 0.85rem/1.2 var(--font-heading) }
+small b { color: var(--broken) }
 h3 { margin: 0 0 2px; color: var(--claret); font: 700 0.9rem/1.2 var(--font-heading) }
 
 .lists { display: grid; flex: 1 1 18rem; align-content: start; gap: 0.4rem }
@@ -24,8 +26,11 @@ button {
   touch-action: manipulation;
 }
 
-button:disabled { opacity: 1 }
+fieldset button:disabled { opacity: 1 }
 button:focus-visible { z-index: 1; outline: 3px solid var(--claret); outline-offset: -2px }
+
+.draw { flex: 0 1 auto; padding: 0 0.5rem; font: 600 0.8rem/1.1 var(--font-sans) }
+.draw:focus-visible { outline-offset: 1px }
 
 .heading { padding: 0 3px; box-shadow: inset 0 0 0 1px var(--rule); color: var(--faded-ink) }
 .heading b { width: 1.6em; border-radius: 50%; background: var(--brass); color: var(--ink); font: 700 0.9rem/1.6 var(--font-heading); text-align: center }

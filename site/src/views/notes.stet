@@ -10,6 +10,7 @@ import ../rules/stay { Bunk }
 import ../story/names
 import ../story/wording
 import ./passengers
+import ./toolbar
 import ./verdict { VerdictMark }
 
 live train = game.current.train()
@@ -28,10 +29,25 @@ pub view Notes() {
   <section class="notes paper light" aria-labelledby="notes-title" style.--color={character.color}>
     <header>
       <Portrait character={character}/>
-      <h2 id="notes-title">"Notes on the {character.name}"</h2>
-      <small>
-        if @is_put_away { "Put away while drawn." } else { "Strike out what can’t be." }
-      </small>
+      <div>
+        <h2 id="notes-title">"Notes on the {character.name}"</h2>
+        <small>
+          if @is_put_away {
+            "Put away while drawn."
+          } else if game.written.is_crowded_out(pen.selected) {
+            <b>"Another bar is in the way."</b>
+          } else {
+            "Strike out what can’t be."
+          }
+        </small>
+      </div>
+      <button
+        class="draw primary"
+        disabled={not toolbar.can_draw_from_notes}
+        on.click={toolbar.use_tool(:draw_from_notes)}
+      >
+        "Draw from notes"
+      </button>
     </header>
     <div class="lists">
       <Bunks/>

@@ -132,10 +132,15 @@ test "every choice is 32 px each way and can be read and tapped, with no sideway
     tab.resize(width, 740)
     expect not tab.overflows_horizontally(css("html"))
     panel = tab.bounding_box(css(".notes .lists"))
-    for box in tab.bounding_boxes(css(".notes button")) {
+    for box in tab.bounding_boxes(css(".notes .lists button")) {
       expect box.width >= 32.0 and box.height >= 32.0
       expect box.x + box.width <= panel.x + panel.width + 0.5
     }
+
+    (header, button) = (tab.bounding_box(css(".notes header")), tab.bounding_box("Draw from notes"))
+    expect button.width >= 32.0 and button.height >= 32.0
+    expect button.x + button.width <= header.x + header.width + 0.5
+    expect not tab.overflows_horizontally("Draw from notes")
   }
 
   stops = ["Arden", "Belva", "Calix", "Dovra", "Elsk", "Falk", "Grava", "Haven"]

@@ -1,19 +1,22 @@
-// The buttons under the grid, and the keys that do the same.
+// The tools, their keys, and the buttons for them that are under the grid.
 import icons { Icon }
 import widgets/shortcuts { Command }
+import widgets/toasts
 import ../art/people { Portrait }
 import ../focus
 import ../game
 import ../hinting
 import ../pen
 import ../rules/sheet { Sheet }
+import ../story/names
 
-pub type Tool = hint | nudge | pencil | erase | undo | redo | clear | next_passenger | cancel
+pub type Tool = hint | nudge | pencil | erase | draw_from_notes | undo | redo | clear | next_passenger | cancel
 
 pub const commands = [
   Command { id: Tool.next_passenger, label: "Next passenger", keys: "n" },
   Command { id: Tool.pencil, label: "Pencil", keys: "p" },
   Command { id: Tool.erase, label: "Erase", keys: "e" },
+  Command { id: Tool.draw_from_notes, label: "Draw from notes", keys: "d" },
   Command { id: Tool.nudge, label: "Nudge", keys: "g" },
   Command { id: Tool.hint, label: "Hint", keys: "h" },
   Command { id: Tool.undo, label: "Undo", keys: "mod+z" },
@@ -29,7 +32,21 @@ live erased = {
 
 live blank = Sheet(game.current.train())
 
+pub live can_draw_from_notes = {
+  var paper = copy game.written
+  not paper.draw_from_notes().is_empty()
+}
+
+fn draw_from_notes() {
+  var paper = copy game.written
+  drawn = paper.draw_from_notes().map(passenger => names.person(game.current, passenger))
+  focus.rescue_if_disabled()
+  game.write(paper)
+  toasts.show("Drew {names.listed(drawn, "and")} from your notes.")
+}
+
 pub fn use_tool(tool: Tool) {
+  if tool == :draw_from_notes and not @can_draw_from_notes { return }
   pen.cancel()
   match tool {
     :hint | :nudge => {
@@ -39,6 +56,7 @@ pub fn use_tool(tool: Tool) {
     }
     :pencil => pen.toggle_pencil()
     :erase => game.write(@erased)
+    :draw_from_notes => draw_from_notes()
     :undo => game.step_back()
     :redo => game.step_forward()
     :clear => game.write(@blank)
