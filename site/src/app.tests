@@ -114,6 +114,7 @@ test "the rules can be read, and keys don't reach the grid behind them" {
   expect tab.is_visible("Each passenger kept one bunk for one unbroken run of legs.")
   expect tab.has_text(css("dialog"), "Press a choice to strike it out")
   expect tab.has_text(css("dialog"), "“Draw from notes” draws everyone")
+  expect tab.has_text(css("dialog"), "“Show notes”, on the picked passenger’s card")
   expect tab.has_text(css("dialog"), "Nudge reads your bars and notes")
   tab.press("e")
   tab.press("escape")

@@ -46,6 +46,7 @@ pub view Help(on.close) {
       <li>
         "Nothing is struck out for you, and notes never cost a star. They’re put away while their passenger has a bar. Erase once to get them back, and again to blank them."
       </li>
+      <li>"“Show notes”, on the picked passenger’s card, scrolls to their notes."</li>
       <li>
         "“Draw from notes” draws everyone whose notes allow just one stay, unless another bar is in the way. It takes your notes as they are, right or wrong, and costs no star."
       </li>

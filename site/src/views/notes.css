@@ -1,4 +1,4 @@
-.notes { display: flex; flex-wrap: wrap; gap: 0.4rem 0.7rem; padding: 0.55rem 0.7rem 0.7rem }
+.notes { display: flex; flex-wrap: wrap; gap: 0.4rem 0.7rem; padding: 0.55rem 0.7rem 0.7rem; outline: none }
 header { display: flex; align-items: center; gap: 0.55rem; width: 100% }
 header :global(.portrait) { flex: none; width: 1.7rem }
 header div { display: flex; flex: 1 0 min-content; flex-wrap: wrap; align-items: baseline; gap: 0 0.55rem }

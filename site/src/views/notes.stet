@@ -26,7 +26,13 @@ fn amend(change: fn(edit Sheet)) {
 pub view Notes() {
   character = game.current.cast[pen.selected]
 
-  <section class="notes paper light" aria-labelledby="notes-title" style.--color={character.color}>
+  <section
+    id="notes"
+    class="notes paper light"
+    aria-labelledby="notes-title"
+    tabindex="-1"
+    style.--color={character.color}
+  >
     <header>
       <Portrait character={character}/>
       <div>

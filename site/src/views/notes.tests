@@ -1,4 +1,4 @@
-import test_tabs { css, open_blank_tab, open_tab }
+import test_tabs { BrowserTab, css, open_blank_tab, open_tab, role, wait }
 import ../playing { click_each, draw, solve, struck, whereabouts }
 
 with test_tabs
@@ -153,4 +153,62 @@ test "every choice is 32 px each way and can be read and tapped, with no sideway
   }
 
   expect struck(tab).size == 23
+}
+
+// Whether all of this lies in a window of that height, and none of it under the grid.
+fn is_in_the_clear(tab: BrowserTab, target: Str, height: Int) -> Bool {
+  (box, grid) = (tab.bounding_box(target), tab.bounding_box(css(".berth-list")))
+  box.y >= 0.0
+    and box.y + box.height <= F64(height)
+    and (box.x >= grid.x + grid.width or box.y >= grid.y + grid.height)
+}
+
+test "Show notes brings the lists into view from a card far down, ready to draw from" {
+  set_time_limit(180s)
+  tab = open_blank_tab()
+  if each(true, false) { tab.add_touch_screen() }
+  tab.resize(each(1280, 360), 800)
+  tab.visit("/?train=grand&no=37")
+  tab.scroll_by(css(".berth-list"), 0.0, 1100.0)
+  tab.click("Judge")
+  expect not is_in_the_clear(tab, css(".lists"), 800)
+  tab.click("Show notes")
+  expect tab.is_visible("Notes on the judge")
+  expect is_in_the_clear(tab, css(".lists"), 800) and is_in_the_clear(tab, "Draw from notes", 800)
+
+  // A choice may now be where Show notes was, and an instant tap there is dropped as a double tap.
+  wait(1s)
+  for kept in ["middle 2", "boarding at Arden", "leaving at Dovra"] { tab.tap("Keep only {kept}") }
+  tab.tap("Draw from notes")
+  expect whereabouts(tab) == ["Judge: middle 2, Arden to Dovra"]
+  expect not tab.overflows_horizontally(css("html"))
+}
+
+test "Show notes is 32 px each way, and stops clear of a grid of any height" {
+  set_time_limit(180s)
+  tab = open_tab(each("/", "/?train=grand&no=37"))
+  tab.click("Violinist")
+  for (width, height) in [(360, 640), (740, 360), (896, 1400), (897, 600), (1920, 1080)] {
+    tab.resize(width, height)
+    (button, card) = (tab.bounding_box("Show notes"), tab.bounding_box(css(".passenger.selected")))
+    expect button.width >= 32.0 and button.height >= 32.0
+    expect button.x + button.width <= card.x + card.width
+    tab.scroll_by(css(".berth-list"), 0.0, 5000.0)
+    tab.press_in("Show notes", "enter")
+    expect is_in_the_clear(tab, css(".notes header"), height)
+    expect is_in_the_clear(tab, css(".bunks"), height)
+    expect not tab.overflows_horizontally(css("html"))
+  }
+}
+
+test "only the picked card has Show notes, which takes the focus to them" {
+  tab = open_tab("/")
+  tab.click("Nurse")
+  expect tab.count(css(".show")) == 1 and tab.texts(css(".selected .show")) == ["Show notes"]
+  tab.press_in("Show notes", "enter")
+  tab.press("h")
+  tab.click("Close the hint")
+  expect tab.is_focused(css("#notes"))
+  tab.press("tab")
+  expect tab.is_focused(role(:button, "Strike out compartment 1"))
 }

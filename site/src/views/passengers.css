@@ -12,14 +12,30 @@ label { font-size: 0.85rem }
   box-shadow: 0 0 0 2px var(--night), 0 0 0 5px var(--color);
 }
 
-button { position: static; display: grid; grid-template-columns: 2.5rem 1fr; gap: 0 0.6rem; width: 100%; text-align: left }
-button:hover { background: none }
-button :global(.portrait) { grid-row: span 2 }
-button strong { align-self: end; font: 700 1.05rem/1.2 var(--font-heading) }
-button small { align-self: start }
+.top { display: flex; align-items: center; gap: 0.3rem }
+.pick { position: static; display: grid; flex: 1; grid-template-columns: 2.5rem 1fr; gap: 0 0.6rem; text-align: left }
+.pick:hover { background: none }
+.pick :global(.portrait) { grid-row: span 2 }
+.pick strong { align-self: end; font: 700 1.05rem/1.2 var(--font-heading) }
+.pick small { align-self: start }
 
 /* A press anywhere on the card is a press on its button. */
-button::after { content: ""; position: absolute; inset: 0 }
+.pick::after { content: ""; position: absolute; inset: 0 }
+
+/* This one lies over that. It's on two lines, so that the card needn't grow when it's picked. */
+.show {
+  position: relative;
+  flex: none;
+  width: min-content;
+  min-height: 32px;
+  padding: 0 0.45rem;
+  border-radius: 6px;
+  box-shadow: inset 0 0 0 1px var(--claret);
+  color: var(--claret);
+  font: 600 0.75rem/1.1 var(--font-sans);
+  white-space: normal;
+  text-align: center;
+}
 
 small { color: var(--faded-ink); font: 0.76rem/1.3 var(--font-sans) }
 .noted { margin: 0.4rem 0 0; color: var(--claret); font-size: 0.8rem; font-weight: 600; line-height: 1.3 }

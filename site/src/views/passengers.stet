@@ -1,5 +1,6 @@
 // A card for each passenger, with what they remember.
 import ../art/people { Portrait }
+import ../focus
 import ../game
 import ../hinting
 import ../pen
@@ -37,22 +38,27 @@ view Card(passenger: Passenger, character: Character) {
     class.selected={pen.selected == passenger}
     style.--color={character.color}
   >
-    <button
-      class="plain"
-      aria-label={character.title}
-      aria-pressed={pen.selected == passenger}
-      on.click={pen.select(passenger)}
-    >
-      <Portrait character={character}/>
-      <strong>{character.title}</strong>
-      <small class="whereabouts">
-        if pen.shown.board.bars.get(passenger) is some(some(bar)) {
-          {names.stay(game.current, bar)}
-        } else {
-          "not drawn yet"
-        }
-      </small>
-    </button>
+    <div class="top">
+      <button
+        class="pick plain"
+        aria-label={character.title}
+        aria-pressed={pen.selected == passenger}
+        on.click={pen.select(passenger)}
+      >
+        <Portrait character={character}/>
+        <strong>{character.title}</strong>
+        <small class="whereabouts">
+          if pen.shown.board.bars.get(passenger) is some(some(bar)) {
+            {names.stay(game.current, bar)}
+          } else {
+            "not drawn yet"
+          }
+        </small>
+      </button>
+      if pen.selected == passenger {
+        <button class="show plain" on.click={focus.go_to_notes()}>"Show notes"</button>
+      }
+    </div>
     if @summary is some(words) { <p class="noted">"Notes: {words}."</p> }
     <ul>
       for index, remark in game.current.puzzle.remarks if remark.speaker == passenger key index {
