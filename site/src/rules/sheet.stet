@@ -4,7 +4,7 @@ import ./board { Board }
 import ./choice { Choice, parts_of }
 import ./gesture { Cell }
 import ./options { Options }
-import ./stay { Passenger, Stay, Train }
+import ./stay { Passenger, Stay, Train, clash }
 
 // A mark means "this passenger might have been here". No rule reads it.
 pub data Mark { passenger: Passenger, cell: Cell }
@@ -139,7 +139,20 @@ pub fn Sheet.keep_only(edit self, passenger: Passenger, kept: Choice) {
 
 // The bar that a passenger's notes call for, if they have none yet and the notes allow just one.
 fn Sheet.noted_stay(self, passenger: Passenger) -> Stay? {
+  claim every stay: Stay {
+    (result == stay) == (not @board.has_bar(passenger) and @allows_only(passenger, stay))
+  }
+
   if @board.has_bar(passenger) { none } else { @notes_on(passenger).only_stay() }
+}
+
+// Whether this is the one stay on the train that has no choice struck out in a passenger's notes.
+spec fn Sheet.allows_only(self, passenger: Passenger, stay: Stay) -> Bool {
+  every other: Stay {
+    (other == stay)
+      == (@board.train.fits(other)
+        and every part in parts_of(other) { not @strikes.has(Strike { passenger, choice: part }) })
+  }
 }
 
 // Whether a passenger's notes allow just one stay, and someone else's bar is in its way.
@@ -150,6 +163,44 @@ pub fn Sheet.is_crowded_out(self, passenger: Passenger) -> Bool {
 // Draws everyone whose notes allow just one stay, if there's room, and returns who they were. A
 // sheet doesn't know the hidden journey, so this can give nothing away.
 pub fn Sheet.draw_from_notes(edit self) -> List<Passenger> {
+  spec before = old self
+  claim @marks == before.marks and @strikes == before.strikes
+  claim @board.train == before.board.train
+
+  // No bar is moved or erased, and each new one is the one stay that its passenger's notes allow.
+  claim every who, bar in @board.bars {
+    bar == before.board.bars[who]
+      or (not before.board.has_bar(who) and bar is some(stay) and before.allows_only(who, stay))
+  }
+
+  // Someone with one stay is left undrawn only for an old bar, or an earlier passenger's new one.
+  claim every who, bar in @board.bars {
+    every stay: Stay {
+      if bar is none and before.allows_only(who, stay) {
+        any other, theirs in @board.bars {
+          theirs is some(rival)
+            and clash(stay, rival)
+            and (other < who or before.board.has_bar(other))
+        }
+      }
+    }
+  }
+
+  // It names just those whom it drew, in order.
+  claim every who: Passenger {
+    result.has(who) == (@board.has_bar(who) and not before.board.has_bar(who))
+  }
+
+  claim every at in 1..result.size { result[at - 1] < result[at] }
+
+  // A player who has made no mistake is never given a false bar.
+  claim every stays: List<Stay> {
+    if before.board.leads_to(stays)
+        and every who, stay in stays { before.notes_on(who).allows(stay) } {
+      @board.leads_to(stays)
+    }
+  }
+
   var drawn = List<Passenger>()
   for passenger in 0..@board.bars.size {
     if @noted_stay(passenger) is some(stay) and @board.has_room(passenger, stay) {

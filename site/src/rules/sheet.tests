@@ -1,6 +1,5 @@
 import random
 import ./samples { all_stays, lower, small_train, upper }
-import ./stay { clash }
 
 const blank = Options.anywhere_on(small_train)
 

@@ -10,7 +10,17 @@ import ../pen
 import ../rules/sheet { Sheet }
 import ../story/names
 
-pub type Tool = hint | nudge | pencil | erase | draw_from_notes | undo | redo | clear | next_passenger | cancel
+pub type Tool =
+  | hint
+  | nudge
+  | pencil
+  | erase
+  | draw_from_notes
+  | undo
+  | redo
+  | clear
+  | next_passenger
+  | cancel
 
 pub const commands = [
   Command { id: Tool.next_passenger, label: "Next passenger", keys: "n" },
