@@ -1,5 +1,7 @@
 import test_tabs { BrowserTab, css, open_tab, role, wait }
 import ./playing { cell, click_each, draw, point, struck, whereabouts }
+import ./story/crossing { Crossing, Ticket }
+import ./story/names
 
 with test_tabs
 
@@ -101,6 +103,24 @@ test "one press can solve the crossing, play the film and earn the star" {
   expect tab.is_visible("Solved! Here’s how the night went")
   tab.click("Close")
   expect tab.is_focused(cell(0, 0))
+}
+
+test "one press draws all ten on the largest train, and one Undo takes them back" {
+  set_time_limit(180s)
+  played = Crossing(Ticket { service: :grand, number: 37 })
+  tab = open_tab("/?train=grand&no=37")
+  for passenger, stay in played.puzzle.journey {
+    (from, to) = (played.stations[stay.from], played.stations[stay.to])
+    settle(tab, played.cast[passenger].title, names.bunk(played, stay.bunk), from, to)
+  }
+
+  tab.press("d")
+  expect tab.is_visible("★ Solved unaided. The berth list is whole again.")
+  expect messages(tab) == [
+    "Drew the astronomer, the chef, the detective, the florist, the judge, the librarian, the magician, the pilot, the sailor and the violinist from your notes.",
+  ]
+  tab.press("ctrl+z")
+  expect whereabouts(tab) == [] and tab.count(css(".noted")) == 10
 }
 
 test "a hint or a nudge closes as it would for a bar drawn by hand, and still costs the star" {
