@@ -81,6 +81,7 @@ These are all about values. Each stops short of the English and the screen.
 - A tick or a cross is right however you draw the remaining bars. Any remark but a count gets one once the people in it are drawn.
 - The pencil and the eraser change only the chosen passenger's marks, and none while that passenger has a bar (rules/sheet.stet).
 - Striking out, restoring, keeping only one choice and erasing change just the choices that they're given, in that passenger's notes, and none while those are put away. The first three change no bar or mark. Notes allow exactly the stays on the train that have no struck choice (rules/sheet.stet). Which choices each button passes is only tested.
+- Drawing from notes moves or erases no bar, and changes no mark or strike. Each bar that it draws is the one stay that its passenger's notes allow. It leaves someone with one stay undrawn only if an old bar, or an earlier card's new one, is in the way. It reports just those whom it drew, in order. From true bars, and notes with no true choice struck out, it draws no false bar (rules/sheet.stet).
 - A hint only advises drawing a true bar or erasing a false one, and none of its steps rules out anyone's true stay (rules/hint.stet).
 - What a hint cites is enough. Each step follows from the steps before it and its own remark, with rule 2 only if the step is marked as needing that. The hint's first list is enough for all its steps and its advice. Both take for granted the bars that the hint names and nothing else on the grid, and the advice rests on a check at run time, below.
 - A hint names only bars that you've drawn and that are true, and counts as applying only to a grid that still has them all. Closing its card once it doesn't, and leaving it open otherwise, are only tested.
@@ -108,6 +109,8 @@ The searches aren't trusted. Their answers are checked on every call, and it's t
 - That a nudge comes in the right order, takes the first step that's news, strikes out just what its words rule out, and keeps your other strikes. Also that a summary of notes says just what they allow.
 - That a nudge needs all that it names. It's proved to keep nothing that its own check could spare. Through whole games, a slow model in story/reasons.tests reads the card's words and tries the step without each bar or set of notes, except the speaker's when a count is applied to someone else.
 - That a nudge's card prints what it names and quotes, and when it closes.
+- Rules 8 and 9. Whom to draw is worked out from the sheet alone, which doesn't hold the hidden journey, but no claim covers the message or Undo. When the button is disabled, and when notes say that a bar is in the way, are only tested too.
+- That Show notes stops clear of the grid, that the largest train's three lists then fit a window of 360 by 800, and that both it and Draw from notes are at least 32 px each way.
 - That a logbook from before there were notes opens whole.
 - That the generator always comes up with a puzzle. Small puzzles are also compared with a search of every journey.
 - That a link keeps its meaning. The bunks, stations, sights, cast and remarks are pinned for 50 crossings of each train.
