@@ -73,28 +73,53 @@ The brief leaves the remarks open, so these are decided here. “Above” and �
 
 ### Proved
 
-These are all about values. Each stops short of the English and the screen.
+The proofs cover the game's rules, and not its English, its buttons or what the screen shows. They take as given what makes each kind of remark true, which is only tested. Sentences marked † also rest on a check at run time, below.
 
-- Every puzzle keeps rules 1 to 4. In particular, no journey but the hidden one fits its remarks (rules/puzzle.stet). This rests on a check at run time, below.
-- Your own bars always keep rules 1 and 2. A bar is refused only if it's off the train or someone is in the way, and drawing or erasing it changes nobody else's (rules/board.stet).
+**Puzzles and the grid** (puzzle.stet, board.stet and sheet.stet, in rules/)
+
+- Every puzzle keeps rules 1 to 4. In particular, no journey but the hidden one fits its remarks. †
+- Your own bars always keep rules 1 and 2. A bar is refused only if it's off the train or someone is in the way, and drawing it changes nobody else's.
 - A grid counts as solved exactly when everyone is drawn and every remark is true of the bars.
 - A tick or a cross is right however you draw the remaining bars. Any remark but a count gets one once the people in it are drawn.
-- The pencil and the eraser change only the chosen passenger's marks, and none while that passenger has a bar (rules/sheet.stet).
-- Striking out, restoring, keeping only one choice and erasing change just the choices that they're given, in that passenger's notes, and none while those are put away. The first three change no bar or mark. Notes allow exactly the stays on the train that have no struck choice (rules/sheet.stet). Which choices each button passes is only tested.
-- Drawing from notes moves or erases no bar, and changes no mark or strike. Each bar that it draws is the one stay that its passenger's notes allow. It leaves someone with one stay undrawn only if an old bar, or an earlier card's new one, is in the way. It reports just those whom it drew, in order. From true bars, and notes with no true choice struck out, it draws no false bar (rules/sheet.stet).
-- A hint only advises drawing a true bar or erasing a false one, and none of its steps rules out anyone's true stay (rules/hint.stet).
-- What a hint cites is enough. Each step follows from the steps before it and its own remark, with rule 2 only if the step is marked as needing that. The hint's first list is enough for all its steps and its advice. Both take for granted the bars that the hint names and nothing else on the grid, and the advice rests on a check at run time, below.
-- A hint names only bars that you've drawn and that are true, and counts as applying only to a grid that still has them all. Closing its card once it doesn't, and leaving it open otherwise, are only tested.
+- The pencil and Erase never change another passenger's marks, or marks that are put away.
+- The pencil changes no bar. It should change no notes either, but that isn't proved.
+- Erasing a bar changes nobody else's. That the Erase button takes just the picked passenger's bar is only tested.
+
+**Notes** (rules/sheet.stet)
+
+- Notes allow exactly the stays on the train that have no choice struck out.
+- Striking out, restoring and keeping only one choice change just the choices concerned, and no bar or mark. That each button acts on the right choices is only tested.
+- Neither those nor Erase ever change another passenger's notes, or notes that are put away.
+- Draw from notes keeps rule 7, changes no mark or note, and lists just those whom it drew, in order.
+- It draws everyone who has no bar and just one stay left, unless a bar is in the way. That may be an old bar, or the new bar of an earlier card.
+- If your bars are true and you've struck out no true choice, it draws no false bar.
+
+**Hints** (rules/hint.stet)
+
+- A hint only advises drawing a true bar or erasing a false one, and none of its steps rules out anyone's true stay.
+- It names only true bars that you've drawn. That its card closes when you move or erase one of them is only tested.
+- The bars that it names, and the quotes that it first shows, are enough for all its steps and its advice. †
+- Each step follows from those bars, the steps before it and its own remark. It uses rule 2 only if it says so.
 - Following a hint draws or erases the advised bar. It removes nobody else's unless that's in the way, and never a true one, whatever you've drawn since.
-- Following a nudge never strikes out a true choice, draws a false bar or removes a true one, whatever you've written since (rules/nudge.stet).
-- A nudge names only your own bars, and notes that aren't put away. What it names and quotes is enough for all that it strikes out, or the bar that it draws. For a step, that rests on a check at run time, below.
-- Until the grid is solved, each nudge that's followed at once gains ground: it erases a false bar, draws a true one, restores a true choice, or strikes out a new choice and restores none. With the rule that it does no harm, that can't go on for ever, which gives rule 6. That last inference isn't itself a claim, and that a nudge is found rests on a check at run time.
-- The logbook gives back the bars, marks and strikes that were recorded in it, and recording one crossing changes no other. Help is recorded against a crossing only if it's noted before the first solve, and a solve is never forgotten. Its list of departures has every crossing with a bar, a mark, a strike or a solve (story/logbook.stet). Keeping the logbook in the browser, noting help when it's given, and awarding the star are only tested.
-- Of the entries that were read from a saved logbook, one is dropped only for another that names the same crossing and got at least as far (story/recovery.stet). Reading them is only tested.
+
+**Nudges** (rules/nudge.stet)
+
+- Following a nudge never strikes out a true choice, draws a false bar or removes a true one, whatever you've written since.
+- A nudge names only your own bars, and notes that aren't put away. What it names and quotes is enough for all that it strikes out, or the bar that it draws. † For a wrong bar it gives Hint's card instead, and that this is the very same card is only tested.
+- Until the grid is solved there's always a nudge. † Following it at once erases a false bar, draws a true one, restores a true choice, or strikes out a new choice and restores none.
+- Rule 6 has no proof of its own. It follows from those, since a grid can get better only so many times.
+
+**The logbook** (logbook.stet and recovery.stet, in story/)
+
+- It gives back the bars, marks and notes that were recorded in it, and recording one crossing changes no other.
+- A solved crossing stays solved whatever you draw next, and help counts against it only if it came before the first solve.
+- Departures lists every crossing with a bar, a mark, a strike or a solve.
+- An entry that has been read from a saved logbook is dropped only for another that names the same crossing and got at least as far. That goes only by whether it was started, solved with help or solved unaided, so a grid with one bar can displace one that was nearly finished.
+- Saving the logbook in the browser, reading it back, noting help when it's given, and awarding the star are only tested.
 
 ### Checked at run time
 
-The searches aren't trusted. Their answers are checked on every call, and it's the checks that are proved. A failed check would panic, and not show something false.
+The searches for a puzzle, a hint and a nudge aren't proved. Their answers are checked on every call, and it's the checks that are proved. If one failed, you'd get an error, and not something false.
 
 - Each invented puzzle is checked to have true remarks that settle it.
 - A hint is checked to have been found unless the grid is solved, and its steps to reach its advice.
