@@ -1,0 +1,83 @@
+// What a mouse or a finger does between going down on the grid and coming up.
+import test_tabs { BoundingBox, BrowserTab, css, open_tab }
+import ./playing { draw, whereabouts }
+
+with test_tabs
+
+type Device = mouse | finger
+
+// A place in the window, which stays put even if the grid doesn't.
+data Spot { x: F64, y: F64 }
+
+fn Spot.plus(self, right: F64, down: F64) -> Spot { Spot { x: @x + right, y: @y + down } }
+
+fn middle(box: BoundingBox) -> Spot {
+  Spot { x: (box.x + box.width / 2.0).round(), y: (box.y + box.height / 2.0).round() }
+}
+
+fn grid_box(tab: BrowserTab) -> BoundingBox { tab.bounding_box(css(".grid")) }
+
+fn Device.go_down(self, tab: BrowserTab, at: Spot) {
+  grid = grid_box(tab)
+  match self {
+    :mouse => {
+      tab.point_at(css(".grid"), at.x - grid.x, at.y - grid.y)
+      tab.pointer_down()
+    }
+    :finger => tab.finger_down(css(".grid"), at.x - grid.x, at.y - grid.y)
+  }
+}
+
+fn Device.move(self, tab: BrowserTab, to: Spot) {
+  grid = grid_box(tab)
+  match self {
+    :mouse => tab.point_at(css(".grid"), to.x - grid.x, to.y - grid.y)
+    :finger => tab.finger_move(css(".grid"), to.x - grid.x, to.y - grid.y)
+  }
+}
+
+fn Device.come_up(self, tab: BrowserTab) {
+  match self {
+    :mouse => tab.pointer_up()
+    :finger => tab.finger_up()
+  }
+}
+
+fn picked(tab: BrowserTab) -> List<Text> { tab.texts(css(".passenger.selected strong")) }
+
+// The magician's notes are longer than the detective's, so picking the detective shortens the page.
+fn open_at_the_bottom(width: Int, height: Int) -> BrowserTab {
+  tab = open_tab("/")
+  tab.resize(width, height)
+  draw(tab, "Detective", 2, 2, 3)
+  for control in ["Exact meanings", "Magician"] { tab.click(control) }
+  tab.scroll_by(css(".berth-list"), 0.0, 5000.0)
+  tab
+}
+
+test "a click on a bar only picks its passenger, at the bottom of the page" {
+  set_time_limit(120s)
+  (width, height) = each((1440, 900), (1280, 800), (1920, 950))
+  tab = open_at_the_bottom(width, height)
+  (grid, portrait) = (grid_box(tab), middle(tab.bounding_box(css(".bar .portrait"))))
+  Device.mouse.go_down(tab, portrait)
+  Device.mouse.move(tab, portrait.plus(1.0, 0.0))
+  held = grid_box(tab)
+  Device.mouse.come_up(tab)
+  expect whereabouts(tab) == ["Detective: upper 2, Cray to Ember"] and picked(tab) == ["Detective"]
+  expect held == grid
+  tab.reload()
+  expect whereabouts(tab) == ["Detective: upper 2, Cray to Ember"]
+}
+
+test "a drag ends where it was aimed, at the bottom of the page" {
+  set_time_limit(120s)
+  tab = open_at_the_bottom(1440, 900)
+  (grid, portrait) = (grid_box(tab), middle(tab.bounding_box(css(".bar .portrait"))))
+  Device.mouse.go_down(tab, portrait)
+  Device.mouse.move(tab, portrait.plus(0.0, grid.height / 4.0))
+  Device.mouse.come_up(tab)
+  expect whereabouts(tab) == ["Detective: lower 2, Cray to Ember"]
+  tab.click("Undo")
+  expect whereabouts(tab) == ["Detective: upper 2, Cray to Ember"]
+}
