@@ -2,27 +2,10 @@
 // The carriage rocks by a CSS animation, which page tests hold still. So this watches it for real.
 import assert from "node:assert/strict";
 import { withPage } from "./support/browser.mjs";
+import { stepsIn } from "./support/steps.mjs";
 
 await withPage(async ({ send, run }) => {
-  const nextFrame = () => run(() => new Promise(requestAnimationFrame));
-
-  async function until(what, isSo) {
-    const deadline = Date.now() + 30_000;
-    while (!(await isSo())) {
-      assert.ok(Date.now() < deadline, `gave up waiting until ${what}`);
-      await nextFrame();
-    }
-  }
-
-  const press = (label) =>
-    until(`there's a ${label} button`, () =>
-      run((label) => {
-        const buttons = [...document.querySelectorAll("button")];
-        const button = buttons.find((button) => button.textContent.trim() === label);
-        button?.click();
-        return button !== undefined;
-      }, label),
-    );
+  const { nextFrame, until, press } = stepsIn(run);
 
   // Moving the slider also pauses the film.
   async function seek(ms) {

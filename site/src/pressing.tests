@@ -1,6 +1,8 @@
 // What a mouse or a finger does between going down on the grid and coming up.
 import test_tabs { BoundingBox, BrowserTab, css, open_tab }
-import ./playing { draw, whereabouts }
+import ./playing { draw, open_game, whereabouts }
+import ./rules/board { Board }
+import ./story/crossing { Crossing, Service, Ticket }
 
 with test_tabs
 
@@ -80,4 +82,52 @@ test "a drag ends where it was aimed, at the bottom of the page" {
   expect whereabouts(tab) == ["Detective: lower 2, Cray to Ember"]
   tab.click("Undo")
   expect whereabouts(tab) == ["Detective: upper 2, Cray to Ember"]
+}
+
+// Everyone but the last passenger has their true bar, so that the film doesn't open.
+fn open_nearly_solved(service: Service) -> BrowserTab {
+  played = Crossing(Ticket { service, number: 1 })
+  var drawn = Board(played.train())
+  for passenger in 0..played.cast.size - 1 {
+    drawn.draw(passenger, played.puzzle.journey[passenger])
+  }
+
+  open_game(played, drawn)
+}
+
+// The grid has to stay afterward too, or the second half of a double click would miss its bar.
+test "the grid stays still through a click on any bar, in any layout and at any scroll" {
+  set_time_limit(180s)
+  (service, device) = each((Service.local, Device.mouse), (Service.grand, Device.finger))
+  tab = open_nearly_solved(service)
+  tab.click("Exact meanings")
+  before = whereabouts(tab)
+  (width, height) = each((1440, 900), (1000, 500), (800, 1400), (360, 800))
+  tab.resize(width, height)
+  for scroll in [150.0, 9000.0] {
+    for index in 0..before.size {
+      tab.scroll_by(css(".berth-list"), 0.0, scroll)
+
+      // In a low window the grid scrolls away with the rest.
+      tab.scroll_by(css("main"), 0.0, min(grid_box(tab).y - 20.0, 0.0))
+      (grid, bar) = (grid_box(tab), middle(tab.bounding_boxes(css(".bar"))[index]))
+      device.go_down(tab, bar)
+      expect grid_box(tab) == grid
+      device.come_up(tab)
+      expect grid_box(tab) == grid
+      expect whereabouts(tab) == before and before[index].starts_with(picked(tab)[0])
+    }
+  }
+}
+
+test "the wheel moves the grid only once the button is up" {
+  set_time_limit(120s)
+  tab = open_tab("/")
+  grid = grid_box(tab)
+  Device.mouse.go_down(tab, middle(grid).plus(-20.0, -20.0))
+  tab.scroll_by(css(".grid"), 0.0, 100.0)
+  expect grid_box(tab) == grid
+  Device.mouse.come_up(tab)
+  tab.scroll_by(css(".grid"), 0.0, 100.0)
+  expect grid_box(tab).y == grid.y - 100.0
 }
