@@ -9,6 +9,7 @@ import ./address
 import ./game
 import ./hinting
 import ./pen
+import ./scrolling
 import ./views/departures { Departures }
 import ./views/grid { Grid }
 import ./views/help { Help }
@@ -27,6 +28,7 @@ task follow_address {
   if address.current_ticket() is some(ticket) {
     if ticket != game.ticket {
       pen.reset()
+      scrolling.reset()
       hinting.dismiss()
     }
 
@@ -89,7 +91,7 @@ view Workspace() {
         <Toolbar/>
       </section>
     </div>
-    <div class="evidence">
+    <div class="evidence" style.min-height="{scrolling.evidence_min_height}px">
       if hinting.offered is some(offered) { <HintCard offered={offered}/> } else { <Status/> }
       <Notes/>
       <Passengers/>

@@ -13,6 +13,7 @@ pub var is_pencil = false
 pub var leg: Leg = 0
 
 var held: Stroke? = none
+pub live is_down = @held is not none
 
 // The sheet as it would be if the player let go now.
 pub live shown = with_stroke(game.written, @held)

@@ -1,5 +1,5 @@
 // What a mouse or a finger does between going down on the grid and coming up.
-import test_tabs { BoundingBox, BrowserTab, css, open_tab }
+import test_tabs { BoundingBox, BrowserTab, css, open_tab, wait }
 import ./playing { draw, open_game, whereabouts }
 import ./rules/board { Board }
 import ./story/crossing { Crossing, Service, Ticket }
@@ -84,13 +84,10 @@ test "a drag ends where it was aimed, at the bottom of the page" {
   expect whereabouts(tab) == ["Detective: upper 2, Cray to Ember"]
 }
 
-// Everyone but the last passenger has their true bar, so that the film doesn't open.
-fn open_nearly_solved(service: Service) -> BrowserTab {
+fn open_with_three_bars(service: Service) -> BrowserTab {
   played = Crossing(Ticket { service, number: 1 })
   var drawn = Board(played.train())
-  for passenger in 0..played.cast.size - 1 {
-    drawn.draw(passenger, played.puzzle.journey[passenger])
-  }
+  for passenger in 0..3 { drawn.draw(passenger, played.puzzle.journey[passenger]) }
 
   open_game(played, drawn)
 }
@@ -99,7 +96,7 @@ fn open_nearly_solved(service: Service) -> BrowserTab {
 test "the grid stays still through a click on any bar, in any layout and at any scroll" {
   set_time_limit(180s)
   (service, device) = each((Service.local, Device.mouse), (Service.grand, Device.finger))
-  tab = open_nearly_solved(service)
+  tab = open_with_three_bars(service)
   tab.click("Exact meanings")
   before = whereabouts(tab)
   (width, height) = each((1440, 900), (1000, 500), (800, 1400), (360, 800))
@@ -130,4 +127,21 @@ test "the wheel moves the grid only once the button is up" {
   Device.mouse.come_up(tab)
   tab.scroll_by(css(".grid"), 0.0, 100.0)
   expect grid_box(tab).y == grid.y - 100.0
+}
+
+test "the room that kept the grid still is given back" {
+  set_time_limit(120s)
+  tab = open_at_the_bottom(1440, 900)
+  tab.click(css(".bar"))
+  kept = tab.bounding_box(css("html")).height
+  if each(true, false) {
+    tab.scroll_by(css(".berth-list"), 0.0, -5000.0)
+  } else {
+    tab.resize(1440, 901)
+  }
+
+  wait(100ms)
+  (evidence, cards) = (tab.bounding_box(css(".evidence")), tab.bounding_box(css(".cards")))
+  expect evidence.y + evidence.height == cards.y + cards.height
+  expect tab.bounding_box(css("html")).height < kept
 }

@@ -1,9 +1,11 @@
 // The timetable's cells and bars, and the pointer and keys that draw on them.
+import browser
 import ../art/people { Portrait }
 import ../game
 import ../pen
 import ../rules/gesture { Cell }
 import ../rules/stay { Passenger, Stay }
+import ../scrolling
 import ../story/names
 
 live bunks = game.current.train().bunks()
@@ -25,6 +27,7 @@ pub view Grid() {
 
   fn press(event: PointerEvent) {
     if event.button != 0 { return }
+    scrolling.hold()
     @pointer = event.id
     cell = cell_under(event)
     pen.press(cell, across: distance(event) - F64(cell.leg))
@@ -33,6 +36,15 @@ pub view Grid() {
   fn move(event: PointerEvent) {
     pen.point_at(cell_under(event))
     if @pointer == event.id { pen.drag_to(cell_under(event)) }
+  }
+
+  // A release is never reported if a menu opens first, and the page can't scroll during a stroke.
+  task drop_abandoned_stroke {
+    run while pen.is_down
+
+    window.on_pointermove(moved => {
+      if @pointer == moved.pointer_id and moved.buttons == 0 { pen.cancel() }
+    })
   }
 
   fn move_cursor(down: Int, right: Int) {

@@ -1,11 +1,11 @@
 #!/usr/bin/env node
-// Page tests have no scrollbar. So this checks that the grid stays put when the page gains one.
+// Two things that page tests can't do to a pressed grid: add a scrollbar, and lose the release.
 import assert from "node:assert/strict";
 import { withPage } from "./support/browser.mjs";
 import { stepsIn } from "./support/steps.mjs";
 
 await withPage(async ({ send, run }) => {
-  const { nextFrame, press, draw, box } = stepsIn(run);
+  const { nextFrame, until, press, draw, box } = stepsIn(run);
   const pageHeight = () => run(() => document.documentElement.scrollHeight);
 
   async function resize(height) {
@@ -32,4 +32,13 @@ await withPage(async ({ send, run }) => {
   }
 
   assert.ok((await pageHeight()) > height, "the page never needed a scrollbar");
+
+  // The mouse moves on with no button down, and the wheel has to work again.
+  await send("Input.dispatchMouseEvent", { type: "mousePressed", ...at });
+  await send("Input.dispatchMouseEvent", { type: "mouseMoved", x: 5, y: 5 });
+  await send("Input.dispatchMouseEvent", { type: "mouseWheel", x: 5, y: 5, deltaX: 0, deltaY: 40 });
+  await until("the page scrolls", async () => {
+    await nextFrame();
+    return (await box(".grid")).y === grid.y - 40;
+  });
 });
