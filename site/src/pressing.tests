@@ -1,6 +1,6 @@
 // What a mouse or a finger does between going down on the grid and coming up.
 import test_tabs { BoundingBox, BrowserTab, css, open_tab, wait }
-import ./playing { draw, open_game, whereabouts }
+import ./playing { cell, draw, open_game, whereabouts }
 import ./rules/board { Board }
 import ./story/crossing { Crossing, Service, Ticket }
 
@@ -43,6 +43,19 @@ fn Device.come_up(self, tab: BrowserTab) {
     :mouse => tab.pointer_up()
     :finger => tab.finger_up()
   }
+}
+
+// Goes down, makes each move, which is measured from where it went down, and comes up.
+fn Device.stroke(self, tab: BrowserTab, start: Spot, moves: [(F64, F64)]) {
+  @go_down(tab, start)
+  for (right, down) in moves { @move(tab, start.plus(right, down)) }
+  @come_up(tab)
+}
+
+// The nearest whole pixel to the top left corner of a cell.
+fn corner(tab: BrowserTab, row: Int, leg: Int) -> Spot {
+  box = tab.bounding_box(cell(row, leg))
+  Spot { x: box.x.round(), y: box.y.round() }
 }
 
 fn picked(tab: BrowserTab) -> List<Text> { tab.texts(css(".passenger.selected strong")) }
@@ -144,4 +157,34 @@ test "the room that kept the grid still is given back" {
   (evidence, cards) = (tab.bounding_box(css(".evidence")), tab.bounding_box(css(".cards")))
   expect evidence.y + evidence.height == cards.y + cards.height
   expect tab.bounding_box(css("html")).height < kept
+}
+
+test "a slip of 7 px across a line only picks a bar, and a drag of 12 px moves it" {
+  set_time_limit(120s)
+  (device, width) = each((Device.mouse, 1280), (Device.finger, 360))
+  tab = open_tab("/")
+  tab.resize(width, 800)
+  draw(tab, "Detective", 2, 2, 3)
+
+  // This empties Undo.
+  tab.reload()
+  tab.click("Draw the magician")
+  start = corner(tab, 2, 3).plus(1.0, 20.0)
+  device.stroke(tab, start, [(-7.0, 0.0)])
+  expect whereabouts(tab) == ["Detective: upper 2, Cray to Ember"] and picked(tab) == ["Detective"]
+  expect tab.is_disabled("Undo")
+  device.stroke(tab, start, [(-12.0, 0.0)])
+  expect whereabouts(tab) == ["Detective: upper 2, Brume to Dunlo"]
+}
+
+test "a slip out of an empty cell fills just that cell, in ink or pencil" {
+  set_time_limit(120s)
+  tab = open_tab("/")
+  tab.click("Draw the nurse")
+  start = corner(tab, 0, 1).plus(-2.0, 20.0)
+  Device.mouse.stroke(tab, start, [(5.0, 0.0)])
+  expect whereabouts(tab) == ["Nurse: upper 1, Ansk to Brume"]
+  for tool in ["Undo", "Pencil"] { tab.click(tool) }
+  Device.mouse.stroke(tab, start, [(5.0, 0.0)])
+  expect tab.texts(css("#cell-0-0 .mark")) == ["N"] and tab.count(css(".mark")) == 1
 }
