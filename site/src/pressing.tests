@@ -188,3 +188,46 @@ test "a slip out of an empty cell fills just that cell, in ink or pencil" {
   Device.mouse.stroke(tab, start, [(5.0, 0.0)])
   expect tab.texts(css("#cell-0-0 .mark")) == ["N"] and tab.count(css(".mark")) == 1
 }
+
+fn open_with_one_bar(browser: Str, is_pencil: Bool) -> BrowserTab {
+  tab = open_tab("/", browser: browser)
+  draw(tab, "Detective", 1, 1, 2)
+  tab.click("Draw the nurse")
+  if is_pencil { tab.click("Pencil") }
+  tab
+}
+
+test "a press that stays under 8 px from where it went down does just what a still one does" {
+  set_time_limit(180s)
+  (device, is_pencil) = (Device.all[each(0..2)], each(false, true))
+  (still, shaky) = (open_with_one_bar("still", is_pencil), open_with_one_bar("shaky", is_pencil))
+
+  // These are by the corners of the bar's two ends, of its middle, and of two empty cells. Each
+  // slip ends over the corner, and one goes there the long way round.
+  for (row, leg, right, down) in [
+    (1, 1, -1.0, -1.0), (2, 3, 1.0, 1.0), (1, 2, 1.0, -1.0), (3, 1, -1.0, 1.0), (3, 3, 1.0, -1.0),
+  ] {
+    start = corner(still, row, leg).plus(-4.0 * right, -4.0 * down)
+    detour = [(7.0, 0.0), (-7.0, 0.0), (0.0, 7.0), (0.0, -7.0)][..if row == 2 { 4 } else { 0 }]
+    device.stroke(still, start, [])
+    device.stroke(shaky, start, detour + [(5.0 * right, 6.0 * down)])
+    expect whereabouts(shaky) == whereabouts(still) and picked(shaky) == picked(still)
+    expect still.stored(:local, "logbook") is some(saved)
+      and shaky.stored(:local, "logbook") == saved
+    for tab in [still, shaky] { tab.click("Draw the nurse") }
+  }
+
+  expect whereabouts(shaky)[0] == "Detective: lower 1, Brume to Dunlo"
+}
+
+test "a press that has gone 8 px in any direction is a drag, even if it comes back" {
+  set_time_limit(180s)
+  device = Device.all[each(0..2)]
+  tab = open_with_one_bar("tab", false)
+  start = corner(tab, 1, 2).plus(1.0, 20.0)
+  for farthest in [(-8.0, 0.0), (8.0, 0.0), (0.0, 8.0), (6.0, -6.0)] {
+    device.stroke(tab, start, [farthest, (-3.0, 0.0)])
+    expect whereabouts(tab) == ["Detective: lower 1, Ansk to Cray"]
+    tab.click("Undo")
+  }
+}

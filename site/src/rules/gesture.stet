@@ -27,6 +27,13 @@ const handle_width = 0.35
 // A press on a bar takes hold of it, and one on an empty cell draws the selected passenger.
 // `across` is how far along the cell the press was, from 0 to 1.
 pub fn Gesture.new(board: Board, selected: Passenger, at: Cell, across: F64 = 0.5) -> Gesture {
+  // Until it's dragged, a press on a bar proposes that very bar.
+  claim every passenger, bar in board.bars {
+    if bar is some(stay) and stay.bunk == at.bunk and stay.from <= at.leg < stay.to {
+      result.passenger == passenger and result.stay == stay
+    }
+  }
+
   if occupant(board, at) is some(passenger) and board.bars[passenger] is some(stay) {
     return Gesture { passenger, stay, grip: grip_on(stay, at.leg, across), at }
   }
