@@ -8,6 +8,9 @@ import ../rules/stay { Passenger, Stay }
 import ../scrolling
 import ../story/names
 
+// A press is a click until it has gone this many pixels from where it went down.
+const least_drag = 8.0
+
 live bunks = game.current.train().bunks()
 live legs = game.current.train().legs
 
@@ -25,17 +28,29 @@ pub view Grid() {
   var pointer: Int? = none
   var cursor = (0, 0)
 
+  // Where in the window that pointer went down, or none once it has made a drag.
+  var clicked_at: (F64, F64)? = none
+
   fn press(event: PointerEvent) {
     if event.button != 0 { return }
     scrolling.hold()
-    @pointer = event.id
+    (@pointer, @clicked_at) = (event.id, (event.client_x, event.client_y))
     cell = cell_under(event)
     pen.press(cell, across: distance(event) - F64(cell.leg))
   }
 
   fn move(event: PointerEvent) {
+    if @pointer == event.id and pen.is_down {
+      if @clicked_at is some((x, y))
+          and (event.client_x - x).hypot(event.client_y - y) < least_drag {
+        return
+      }
+
+      @clicked_at = none
+      pen.drag_to(cell_under(event))
+    }
+
     pen.point_at(cell_under(event))
-    if @pointer == event.id { pen.drag_to(cell_under(event)) }
   }
 
   // A release is never reported if a menu opens first, and the page can't scroll during a stroke.
