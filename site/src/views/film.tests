@@ -1,5 +1,6 @@
-// These use the largest train, since it alone has middle bunks, and its grid isn't square.
-import test_tabs { BoundingBox, BrowserTab, css, open_tab }
+// Most of these use the largest train, since it alone has middle bunks, and its grid isn't square.
+import test_tabs { BoundingBox, BrowserTab, css, open_blank_tab, open_tab, wait }
+import ../playing { solve }
 import ../story/crossing { Crossing, Ticket }
 import ../story/reader { Berth }
 
@@ -53,4 +54,52 @@ test "each bar of the solution lies over just its own cells" {
       expect bar.overlaps(cell) == is_own
     }
   }
+}
+
+fn lies_within(inner: BoundingBox, outer: BoundingBox) -> Bool {
+  outer.x <= inner.x
+    and inner.x + inner.width <= outer.x + outer.width
+    and outer.y <= inner.y
+    and inner.y + inner.height <= outer.y + outer.height
+}
+
+// Those of these parts that the dialog cuts off, or that another of them covers.
+fn out_of_view(tab: BrowserTab, parts: [Str], width: Int, height: Int) -> List<Text> {
+  frame = tab.bounding_box(css(".cinema"))
+  expect lies_within(frame, BoundingBox { x: 0.0, y: 0.0, width: F64(width), height: F64(height) })
+  boxes = parts.map(part => tab.bounding_box(css(".cinema {part}")))
+  var hidden = List<Text>()
+  for index, box in boxes {
+    if not lies_within(box, frame) or boxes.count(other => other.overlaps(box)) > 1 {
+      hidden.push(parts[index])
+    }
+  }
+
+  hidden
+}
+
+const essentials = ["[aria-label='Close']", ".picture", ".caption", ".controls"]
+
+test "on a phone, the film opens with its picture, caption, Pause and Close in view" {
+  set_time_limit(180s)
+  (width, height, is_solved) =
+    each((844, 390, false), (667, 375, false), (360, 640, false), (844, 390, true))
+  tab = open_blank_tab()
+  tab.add_touch_screen()
+  tab.resize(width, height)
+  tab.visit(if is_solved { "/" } else { "/?train=grand&no=37" })
+  tab.set_frame_rate(5)
+  if is_solved {
+    solve(tab)
+    wait(1s)
+  } else {
+    tab.click("Solution")
+    tab.click("Show me")
+  }
+
+  expect out_of_view(tab, essentials, width, height) == [] and tab.is_focused("Pause")
+  wait(2s)
+  expect out_of_view(tab, essentials, width, height) == []
+  tab.scroll_by(css(".cinema"), 0.0, 1000.0)
+  expect out_of_view(tab, [".grid", ".controls"], width, height) == []
 }
