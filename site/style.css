@@ -20,7 +20,7 @@
 html, body { background: var(--night) }
 
 /* Otherwise a scrollbar that came with longer notes would push the grid sideways. */
-html { scrollbar-gutter: stable }
+html { overflow-y: scroll }
 
 .paper { border-radius: 10px; background: var(--paper); color: var(--ink) }
 .portrait { display: block; width: 100%; height: auto; border-radius: 50% }
