@@ -7,6 +7,7 @@
 //   3 lower 2             [ magician                     ]
 import test_tabs { BrowserTab, css, open_tab }
 import ./rules/board { Board }
+import ./rules/stay { Passenger, Stay }
 import ./story/crossing { Crossing }
 
 pub fn cell(row: Int, leg: Int) -> Text { css("#cell-{row}-{leg}") }
@@ -18,13 +19,16 @@ pub fn draw(tab: BrowserTab, who: Str, row: Int, first_leg: Int, last_leg: Int) 
   tab.press_in(cell(row, last_leg), "enter")
 }
 
+pub fn draw_stay(tab: BrowserTab, played: Crossing, passenger: Passenger, stay: Stay) {
+  row = played.train().bunks().find(stay.bunk) else panic("the train has no such bunk")
+  draw(tab, played.cast[passenger].title, row, stay.from, stay.to - 1)
+}
+
 // Opens any crossing by its link, and draws these bars on it.
 pub fn open_game(played: Crossing, drawn: Board) -> BrowserTab {
   tab = open_tab("/?train={played.ticket.service.name}&no={played.ticket.number}")
   for passenger, bar in drawn.bars {
-    stay = bar else continue
-    row = played.train().bunks().find(stay.bunk) else panic("the train has no such bunk")
-    draw(tab, played.cast[passenger].title, row, stay.from, stay.to - 1)
+    if bar is some(stay) { draw_stay(tab, played, passenger, stay) }
   }
 
   tab

@@ -1,6 +1,6 @@
 // Most of these use the largest train, since it alone has middle bunks, and its grid isn't square.
 import test_tabs { BoundingBox, BrowserTab, css, open_blank_tab, open_tab, wait }
-import ../playing { solve }
+import ../playing { draw_stay, solve }
 import ../story/crossing { Crossing, Ticket }
 import ../story/reader { Berth }
 
@@ -102,4 +102,43 @@ test "on a phone, the film opens with its picture, caption, Pause and Close in v
   expect out_of_view(tab, essentials, width, height) == []
   tab.scroll_by(css(".cinema"), 0.0, 1000.0)
   expect out_of_view(tab, [".grid", ".controls"], width, height) == []
+}
+
+// A solve gives the film its longest title.
+test "the film opens in view in any window from 360 px each way, and its grid can be reached" {
+  set_time_limit(180s)
+  tab = open_blank_tab()
+  if each(true, false) { tab.add_touch_screen() }
+  tab.set_reduced_motion(true)
+  tab.visit("/?train=grand&no=37")
+  tab.set_frame_rate(5)
+  played = Crossing(Ticket { service: :grand, number: 37 })
+  for passenger, stay in played.puzzle.journey { draw_stay(tab, played, passenger, stay) }
+  wait(1s)
+  for (width, height) in [
+    (360, 360), (420, 360), (500, 360), (1920, 360), (700, 450), (1280, 560), (600, 640),
+    (1366, 680), (360, 1000), (1920, 1080),
+  ] {
+    tab.click("Close")
+    tab.resize(width, height)
+    tab.click("Solution")
+    expect out_of_view(tab, essentials, width, height) == []
+    picture = tab.bounding_box(css(".picture"))
+    expect picture.width >= 300.0 and (picture.width / picture.height - 900.0 / 350.0).abs() < 0.01
+    tab.scroll_by(css(".cinema"), 0.0, 1000.0)
+    expect out_of_view(tab, [".timetable", ".controls"], width, height) == []
+  }
+}
+
+test "a film that's started from down by its grid brings its carriage back into view" {
+  set_time_limit(120s)
+  (tab, _) = open_film()
+  tab.resize(844, 390)
+  if each(true, false) {
+    tab.type("Time", tab.attribute("Time", "max") else panic("it has no end"))
+  }
+
+  tab.scroll_by(css(".cinema"), 0.0, 1000.0)
+  tab.click(css(".controls button"))
+  expect tab.is_visible("Pause") and out_of_view(tab, essentials, 844, 390) == []
 }
