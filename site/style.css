@@ -30,4 +30,4 @@ dialog.paper > header { display: flex; align-items: center; gap: 0.4rem; margin-
 dialog.paper h2 { flex: 1; margin: 0; font: 700 clamp(1.1rem, 3vw, 1.5rem) / 1.15 var(--font-heading) }
 
 /* The film is as wide as it can be with its grid and its controls still in sight. */
-dialog.cinema { width: min(100vw - 1rem, max(36rem, (100vh - 26rem) * 2.5), 70rem); max-height: calc(100dvh - 1rem); padding: 0.8rem 1rem }
+dialog.cinema { width: min(100vw - 1rem, max(36rem, (100vh - 26rem) * 2.5), 70rem); max-height: calc(100dvh - 1rem); padding: 0.8rem 1rem 0 }

@@ -1,7 +1,14 @@
 .film { --motion: paused }
 .film.rolling { --motion: running }
 
-.picture { display: block; width: 100%; border-radius: 8px; font-family: var(--font-heading) }
+/* In a low window it shrinks, to leave room for the dialog's header, the caption and the controls. */
+.picture {
+  display: block;
+  width: min(100%, (100dvh - 13.75rem) * 900 / 350);
+  margin-inline: auto;
+  border-radius: 8px;
+  font-family: var(--font-heading);
+}
 
 .caption {
   display: flex;
@@ -16,6 +23,7 @@
 
 .caption :global(.portrait) { flex: none; width: 2.3rem }
 
-.controls { display: flex; align-items: center; gap: 0.8rem; margin-top: 0.7rem }
+/* The grid scrolls under these, so the dialog needn't scroll to give Pause the focus. */
+.controls { position: sticky; bottom: 0; display: flex; align-items: center; gap: 0.8rem; margin-top: 0.2rem; padding: 0.5rem 0 0.8rem; background: var(--paper) }
 .controls button { flex: none; width: 6.2rem; background: var(--rule) }
 .controls input { flex: 1; min-width: 0; accent-color: var(--claret) }

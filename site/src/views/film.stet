@@ -41,6 +41,7 @@ pub view Film() {
   fn toggle() {
     @is_paused = @is_playing
     if @is_over { @ms = 0 }
+    if @ms == 0 { Window.scroll("cinema", 0, 0) }
   }
 
   // The carriage rocks harder as it gathers speed, and settles level at each station.

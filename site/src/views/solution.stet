@@ -46,7 +46,12 @@ fn wants_spoiler() -> Bool {
 }
 
 view Cinema(on.close) {
-  <dialog.Dialog class="cinema paper light" aria-label="The solution" on.close={on.close()}>
+  <dialog.Dialog
+    id="cinema"
+    class="cinema paper light"
+    aria-label="The solution"
+    on.close={on.close()}
+  >
     <header>
       <h2>
         if game.is_solved { "Solved! Here’s how the night went" } else { "How the night went" }
