@@ -1,5 +1,5 @@
 import test_tabs { BrowserTab, css, open_tab, role, wait }
-import ./playing { cell, click_each, draw, point, struck, whereabouts }
+import ./playing { cell, click_each, draw, point, settle, struck, whereabouts }
 import ./story/crossing { Crossing, Ticket }
 import ./story/names
 
@@ -12,11 +12,6 @@ const true_magician = "Magician: lower 2, Brume to Ember"
 // Each toast ends with the × that dismisses it.
 fn messages(tab: BrowserTab) -> List<Text> {
   tab.texts(css(".toast")).map(text => text.replace(" ×", ""))
-}
-
-fn settle(tab: BrowserTab, who: Str, bunk: Str, from: Str, to: Str) {
-  tab.click(who)
-  for kept in [bunk, "boarding at {from}", "leaving at {to}"] { tab.click("Keep only {kept}") }
 }
 
 // This and the next leave stations to leave at that are too early to be used.

@@ -56,6 +56,12 @@ pub fn click_each(tab: BrowserTab, buttons: [Str]) {
   for button in buttons { tab.click(button) }
 }
 
+// Leaves just this stay in someone's notes.
+pub fn settle(tab: BrowserTab, who: Str, bunk: Str, from: Str, to: Str) {
+  tab.click(who)
+  for kept in [bunk, "boarding at {from}", "leaving at {to}"] { tab.click("Keep only {kept}") }
+}
+
 // What shows as struck out in the picked passenger's notes, as in "upper 1" or "left at Cray".
 pub fn struck(tab: BrowserTab) -> List<Text> {
   pressed = ".choice[aria-pressed='true']"

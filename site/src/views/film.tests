@@ -1,7 +1,8 @@
 // Most of these use the largest train, since it alone has middle bunks, and its grid isn't square.
 import test_tabs { BoundingBox, BrowserTab, css, open_blank_tab, open_tab, wait }
-import ../playing { draw_stay, solve }
+import ../playing { draw_stay, settle, solve }
 import ../story/crossing { Crossing, Ticket }
+import ../story/names
 import ../story/reader { Berth }
 
 with test_tabs
@@ -141,4 +142,31 @@ test "a film that's started from down by its grid brings its carriage back into 
   tab.scroll_by(css(".cinema"), 0.0, 1000.0)
   tab.click(css(".controls button"))
   expect tab.is_visible("Pause") and out_of_view(tab, essentials, 844, 390) == []
+}
+
+test "the longest message from Draw from notes is clear of the film that follows it" {
+  set_time_limit(180s)
+  played = Crossing(Ticket { service: :grand, number: 37 })
+  tab = open_tab("/?train=grand&no=37")
+  tab.set_reduced_motion(true)
+  for passenger, stay in played.puzzle.journey {
+    (from, to) = (played.stations[stay.from], played.stations[stay.to])
+    settle(tab, played.cast[passenger].title, names.bunk(played, stay.bunk), from, to)
+  }
+
+  tab.press("d")
+  wait(1s)
+  for (width, height) in [(360, 360), (360, 640), (513, 577), (844, 390), (1280, 800)] {
+    tab.resize(width, height)
+    if not tab.is_visible(css(".toast")) { continue }
+    message = tab.bounding_box(css(".toast"))
+    for part in ["header", ".picture", ".caption", ".controls button"] {
+      expect not message.overlaps(tab.bounding_box(css(".cinema {part}")))
+    }
+  }
+
+  expect tab.is_visible(css(".toast"))
+  tab.resize(360, 360)
+  tab.press("escape")
+  expect tab.is_visible(css(".toast"))
 }
