@@ -26,3 +26,8 @@ main { display: grid; grid-template-columns: min(58%, max(38rem, (100vh - 28rem)
   .desk { display: contents }
   .berth-list { padding: 0.5rem }
 }
+
+/* A small window has no room for a message beside the film. */
+@media (max-width: 32rem), (max-height: 36rem) {
+  .page:has(:global(.cinema)) .messages { visibility: hidden }
+}

@@ -49,7 +49,7 @@ view Page() {
     <Masthead/>
     <Workspace key={game.ticket.title()}/>
     <dialog.ConfirmDialog/>
-    <toasts.ToastList/>
+    <toasts.ToastList class="messages"/>
     <tooltips.Tooltips/>
   </div>
 }
