@@ -1,4 +1,4 @@
-import test_tabs { css, open_tab, role }
+import test_tabs { BrowserTab, css, open_tab, role }
 import ./playing { cell, draw, whereabouts }
 
 with test_tabs
@@ -73,4 +73,34 @@ test "a focus that's outside the card stays where it is" {
   tab.click("Hint")
   draw(tab, "Magician", 3, 1, 3)
   expect tab.count(css(".hint")) == 0 and tab.is_focused(cell(3, 3))
+}
+
+// Presses the key until the focus is on `last`, and looks at where it is after each press.
+fn walk(tab: BrowserTab, key: Str, last: Str, height: Int) {
+  for _ in 0..150 {
+    tab.press(key)
+    (control, grid) = (tab.bounding_box(css(":focus")), tab.bounding_box(css(".berth-list")))
+
+    // The browser scrolls by whole pixels.
+    expect -1.0 < control.y and control.y + control.height < F64(height) + 1.0
+    expect not control.overlaps(grid) or tab.count(css(".berth-list :focus")) == 1
+    if tab.is_focused(last) { return }
+  }
+
+  panic("the focus never reached {last}")
+}
+
+fn walk_up_and_down(tab: BrowserTab, height: Int) {
+  last_card = css(".passenger:last-child .pick")
+  tab.scroll_by(css(".berth-list"), 0.0, 9000.0)
+  tab.focus(last_card)
+  walk(tab, "shift+tab", role(:button, "How to play"), height)
+  walk(tab, "tab", last_card, height)
+}
+
+test "Shift+Tab and Tab stay clear of the grid, from the last card to the header and back" {
+  set_time_limit(180s)
+  tab = open_tab("/?train=grand&no=37")
+  tab.resize(each(800, 360), 800)
+  walk_up_and_down(tab, 800)
 }
