@@ -1,4 +1,4 @@
-import test_tabs { BrowserTab, css, open_tab, role }
+import test_tabs { BrowserTab, css, open_blank_tab, open_tab, role }
 import ./playing { cell, draw, whereabouts }
 
 with test_tabs
@@ -92,7 +92,7 @@ fn walk(tab: BrowserTab, key: Str, last: Str, height: Int) {
 
 fn walk_up_and_down(tab: BrowserTab, height: Int) {
   last_card = css(".passenger:last-child .pick")
-  tab.scroll_by(css(".berth-list"), 0.0, 9000.0)
+  tab.scroll_by(css("main"), 0.0, 9000.0)
   tab.focus(last_card)
   walk(tab, "shift+tab", role(:button, "How to play"), height)
   walk(tab, "tab", last_card, height)
@@ -103,4 +103,25 @@ test "Shift+Tab and Tab stay clear of the grid, from the last card to the header
   tab = open_tab("/?train=grand&no=37")
   tab.resize(each(800, 360), 800)
   walk_up_and_down(tab, 800)
+}
+
+// The grid is tallest in a high window that's just wide enough for its larger letters. At 576 px
+// high it leaves the least room, and any lower it scrolls away with the rest.
+test "a hint, and every control that Tab reaches, is clear of a grid of any height" {
+  set_time_limit(180s)
+  (service, width, height) = each(
+    ("grand", 641, 1400),
+    ("grand", 641, 576),
+    ("grand", 897, 600),
+    ("local", 360, 640),
+    ("local", 844, 390),
+  )
+  tab = open_blank_tab()
+  tab.add_touch_screen()
+  tab.visit("/?train={service}&no=1")
+  tab.resize(width, height)
+  tab.click("Exact meanings")
+  tab.press("h")
+  expect not tab.bounding_box(css(".hint")).overlaps(tab.bounding_box(css(".berth-list")))
+  walk_up_and_down(tab, height)
 }
