@@ -27,6 +27,11 @@ main { display: grid; grid-template-columns: min(58%, max(38rem, (100vh - 28rem)
   .berth-list { padding: 0.5rem }
 }
 
+/* The grid stays at the top of a narrow screen, so the focus and a hint have to stop below it. */
+@media (max-width: 56rem) and (min-height: 36rem) {
+  .evidence :global(:is(a, button, input, .hint)) { scroll-margin-top: calc(var(--grid-height) + 1.5rem) }
+}
+
 /* A small window has no room for a message beside the film. */
 @media (max-width: 32rem), (max-height: 36rem) {
   .page:has(:global(.cinema)) .messages { visibility: hidden }

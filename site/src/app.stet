@@ -1,4 +1,5 @@
 // Who Had Which Bunk: the frame of the page.
+import browser
 import icons { Icon }
 import router
 import widgets/dialog
@@ -83,7 +84,17 @@ view Masthead() {
 }
 
 view Workspace() {
-  <main>
+  var grid_height = 0.0
+
+  // Only a narrow window needs this. A page test that measures nothing runs without Chromium.
+  task measure_grid {
+    await next_draw()
+    while not Window.matches_media("(max-width: 56rem)") { await Window.wait_for(["resize"]) }
+    grid = document.query_selector(".berth-list") else panic("the workspace has no grid")
+    ResizeObserver(_ => @grid_height = grid.get_bounding_client_rect().height).observe(grid)
+  }
+
+  <main style.--grid-height="{@grid_height}px">
     <div class="desk">
       <Preview/>
       <section class="berth-list paper light" aria-label="Berth list">

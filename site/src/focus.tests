@@ -82,7 +82,7 @@ fn walk(tab: BrowserTab, key: Str, last: Str, height: Int) {
     (control, grid) = (tab.bounding_box(css(":focus")), tab.bounding_box(css(".berth-list")))
 
     // The browser scrolls by whole pixels.
-    expect -1.0 < control.y and control.y + control.height < F64(height) + 1.0
+    expect -1.0 < control.y and control.y + control.height <= F64(height)
     expect not control.overlaps(grid) or tab.count(css(".berth-list :focus")) == 1
     if tab.is_focused(last) { return }
   }

@@ -8,8 +8,3 @@ p { justify-self: start; margin: 0 }
 .upshot { margin: 0.4rem 0 0.8rem }
 .given p, .cited, .upshot:not(.conclusion) { font: 0.97rem/1.25 var(--font-heading) }
 .conclusion { grid-column: 2; color: var(--claret); font-size: 0.85rem; font-weight: 600; line-height: 1.35 }
-
-/* The grid stays at the top of a narrow screen, so the hint has to stop below it. */
-@media (max-width: 56rem) and (min-height: 36rem) {
-  .hint { scroll-margin-top: 28.5rem }
-}

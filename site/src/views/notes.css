@@ -48,8 +48,3 @@ ul { display: grid; flex: 3 1 9.5rem; align-content: start; gap: 0.35rem; margin
 .kept { color: var(--faded-ink) }
 .broken { color: var(--broken) }
 .quoted { border-radius: 3px; background: #fdeab4; box-shadow: 0 0 0 2px #fdeab4 }
-
-/* The grid stays at the top of a narrow screen, so the focus has to stop below it. */
-@media (max-width: 56rem) and (min-height: 36rem) {
-  button { scroll-margin-top: 28.5rem }
-}
