@@ -5,7 +5,7 @@ import { withPage } from "./support/browser.mjs";
 import { stepsIn } from "./support/steps.mjs";
 
 await withPage(async ({ send, run }) => {
-  const { nextFrame, press, draw, box } = stepsIn(run);
+  const { nextFrame, press, draw, seek, box } = stepsIn(run);
 
   // How bright the screen is at each of these points, from 0 to 255.
   async function brightness(points) {
@@ -38,18 +38,51 @@ await withPage(async ({ send, run }) => {
   }
 
   for (const [scheme, ground] of [["dark", 0], ["light", 255]]) {
-    const inked = async (points) => (await brightness(points)).map((it) => Math.abs(it - ground) > 120);
+    const isInked = async (points) =>
+      (await brightness(points)).every((level) => Math.abs(level - ground) > 120);
+
+    // Whose bars have a whole outline that's at least this many pixels thick.
+    async function outlined(grid, thickness) {
+      const bars = await run(
+        (grid) => [...document.querySelectorAll(`${grid} .bar`)].map((bar) => bar.dataset.passenger),
+        grid,
+      );
+      const found = [];
+      for (const who of bars) {
+        const place = await box(`${grid} .bar[data-passenger=${who}]`);
+        const rims = Array.from({ length: thickness }, (_, depth) => rim(place, depth));
+        if (await isInked(rims.flat())) found.push(who);
+      }
+
+      return found;
+    }
+
     const features = [
       { name: "forced-colors", value: "active" },
       { name: "prefers-color-scheme", value: scheme },
+      { name: "prefers-reduced-motion", value: "reduce" },
     ];
     await send("Emulation.setEmulatedMedia", { features });
     await draw("Magician", 3, 1, 3);
     await draw("Nurse", 2, 0, 1);
     await draw("Detective", 2, 2, 3);
+    assert.deepEqual(await outlined(".berth-list", 1), ["detective", "magician", "nurse"]);
+    for (const who of ["detective", "magician", "nurse"]) {
+      if (who !== "detective") await press(`Draw the ${who}`);
+      assert.deepEqual(await outlined(".berth-list", 4), [who]);
+    }
 
-    const outline = await inked(rim(await box(".bar[data-passenger=magician]"), 0));
-    assert.ok(outline.every(Boolean), `the magician's bar has no outline in a ${scheme} theme`);
+    await press("Solution");
+    await press("Show me");
+    await seek(0);
+    assert.deepEqual(await outlined(".film", 1), ["detective", "magician", "nurse", "violinist"]);
+
+    // This is part way along the first leg, so that the line isn't on one of the grid's own.
+    await seek(5000);
+    const [line, row] = [await box(".playhead"), await box(".film .cell")];
+    assert.ok(await isInked([[line.x + 1, row.y + 5]]), "the line on the film's grid can't be seen");
+
+    await press("Close");
     await press("Clear the grid");
   }
 });

@@ -5,17 +5,7 @@ import { withPage } from "./support/browser.mjs";
 import { stepsIn } from "./support/steps.mjs";
 
 await withPage(async ({ send, run }) => {
-  const { nextFrame, until, press } = stepsIn(run);
-
-  // Moving the slider also pauses the film.
-  async function seek(ms) {
-    await until("the film is open", () => run(() => document.querySelector(".film") !== null));
-    await run((ms) => {
-      const slider = document.querySelector(".film input");
-      slider.value = ms;
-      slider.dispatchEvent(new Event("input", { bubbles: true }));
-    }, ms);
-  }
+  const { nextFrame, until, press, seek } = stepsIn(run);
 
   // How many degrees the element is turned by on the screen, or null if it isn't there.
   const tilt = (selector) =>

@@ -30,8 +30,18 @@ export function stepsIn(run) {
     }
   }
 
+  // Moving the slider also pauses the film.
+  async function seek(ms) {
+    await until("the film is open", () => run(() => document.querySelector(".film") !== null));
+    await run((ms) => {
+      const slider = document.querySelector(".film input");
+      slider.value = ms;
+      slider.dispatchEvent(new Event("input", { bubbles: true }));
+    }, ms);
+  }
+
   const box = (selector) =>
     run((selector) => document.querySelector(selector).getBoundingClientRect().toJSON(), selector);
 
-  return { nextFrame, until, press, draw, box };
+  return { nextFrame, until, press, draw, seek, box };
 }
