@@ -78,3 +78,10 @@
 @container (min-width: 6rem) {
   .solution .bar span { display: inline }
 }
+
+/* A high-contrast theme drops backgrounds and shadows, and keeps outlines and its own colors. */
+@media (forced-colors: active) {
+  .bar { outline: 2px solid CanvasText; outline-offset: -2px }
+  .bar.selected { outline: 5px solid Highlight; outline-offset: -4px }
+  .playhead { background: Highlight }
+}
