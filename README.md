@@ -5,13 +5,17 @@ A logic puzzle on a sleeper train. The attendant has lost the berth list, and yo
 It's a web page of HTML and SVG, written in Stet. Stet's pages are experimental, and this one has been tried only in Chromium.
 
     stet run --watch       # serves the page, and needs Node 22.15 or later
-    stet test --scripts    # the script and some tests need Chromium
+    stet test --scripts    # the scripts and some tests need Chromium
     stet prove
     stet release           # writes the site to site/dist
 
 ## Playing
 
 - Pick a passenger and drag along a row, or tap their first leg and then their last. Drag a bar's ends to resize it, and its middle to move it. The pencil marks where someone without a bar might have been. The **?** button lists the keys.
+- A press is a click until it has gone 8 px from where it went down. From then on it's a drag, even if it comes back. That goes for mouse and finger, bars and empty cells, ink and pencil.
+- The grid stays where it is on the screen while you press it, and the page can't be scrolled until you let go, or drop the stroke with Escape or a tool's key. If the press picks someone with shorter notes, the grid doesn't jump afterward either, so the page may keep some empty room at its foot until you scroll up.
+- Whatever Tab or Shift+Tab reaches is scrolled into view, clear of the grid.
+- In a high-contrast theme each bar has an outline, on the page and in the film. The picked passenger's is heavier, and in the theme's highlight color.
 - A remark is ticked or crossed once the people in it are drawn, or everyone if it's a count. A cross may come sooner, but someone who isn't drawn is supposed to be anywhere, even in a bunk that's full, since earlier crosses would do your thinking. **Exact meanings** spells each one out.
 - **Hint** quotes the remarks that give you one more bar, or that show why one of yours is wrong. It can then talk you through them, and then draw or erase the bar.
 - Before its quotes, a hint names the bars of yours that it builds on, in the order of the passengers' cards. That gives away that they're right, which is fair once you've asked for help. It names no bar without which the same steps would reach the same conclusions and advice.
@@ -19,10 +23,11 @@ It's a web page of HTML and SVG, written in Stet. Stet's pages are experimental,
 - If a hint closes while it holds the focus, that goes back to where it was when you last asked from outside the card. If that place is gone or disabled, or nothing had the focus, it goes to the grid. A focus that's outside the card stays there.
 - From 360 px up, each sight's name is whole, centered over its leg and clear of its neighbors. Where the legs are narrow, every other name goes above its picture.
 - **Solution** plays the film early. A crossing that's solved with no hint, no nudge and no early film earns a star.
+- In any window of at least 360 px each way, the film opens with its whole picture, its caption, Pause and Close in view. Its grid may need scrolling to, and Replay scrolls back up. In a small window, messages are out of sight while the film is open, since they'd cover it.
 - There are four trains, with 4 to 10 passengers. Each has 9,999 numbered crossings, which are invented in the browser, so the largest can take a second or so to open. A crossing's address gives a friend the same puzzle, and your grids are saved in the browser. **Departures** lists every crossing that you've begun or solved.
 - If the saved logbook is damaged, every entry that can be read is kept, and only a crossing whose entry can't be read starts afresh. A readable entry loses just the bars, marks and strikes that its grid can't hold. If damage leaves two entries naming one crossing, nothing says which is its own, so the one that got further stays, or else the first. That keeps a star, but may keep the wrong grid.
 - When progress is lost, one sentence says so until you dismiss it, and doesn't come back after the next save. Damage that leaves a sound logbook, such as one changed digit, can't be noticed. The owner accepts these limits, and wants no checksums. Damage only to the record of the last crossing opened loses no progress, so nothing is said, and an address with no crossing opens Milk Train No. 1.
-- **Undo** goes back as far as when you opened the crossing, or when another tab last changed its grid. **Clear the grid** doesn't ask first, since Undo brings the grid back.
+- **Undo** takes back up to the last 1,000 changes, and goes no further than when you opened the crossing, or when another tab last changed its grid. **Clear the grid** doesn't ask first, since Undo brings the grid back.
 
 ### Notes
 
@@ -31,14 +36,14 @@ It's a web page of HTML and SVG, written in Stet. Stet's pages are experimental,
 - The notes allow each stay that has a remaining bunk, a remaining boarding station and a later remaining leaving station. The passenger's card sums up the lists that have strikes, or says that no stay is left.
 - Beside the notes, or under them where there's no room, are all the remarks that the passenger makes or is named in.
 - Like pencil marks, notes are put away while their passenger has a bar, and come back when it's erased. **Erase** takes the bar, or if there's none, the marks and the notes together. Notes are cleared, saved, shared between tabs and protected from damage as marks are, and make a crossing count as started. A logbook from before there were notes opens whole, with no warning.
-- The picked passenger's card has **Show notes**, which scrolls the notes into view, clear of the grid, and takes the focus there. If the window is too low for both, it shows the top of the notes.
+- The picked passenger's card has **Show notes**, which scrolls the notes into view, clear of the grid, and takes the focus there. If the window is too low for both, it shows the top of the notes. On a small phone the notes may need scrolling, and a brief message may cover some of them.
 
 ### Draw from notes
 
-**Draw from notes** (D) draws everyone who has no bar and whose notes allow just one stay, whoever is picked. It takes the notes as they are, right or wrong, and costs no star. A brief message names those drawn, in the order of the cards.
+**Draw from notes** (D) draws everyone who has no bar and whose notes allow just one stay, whoever is picked. It takes the notes as they are, right or wrong, and costs no star. A brief message names only those drawn, in the order of the cards.
 
 - The new bars are like any others, and one Undo takes back the whole press. The picked passenger and the pencil stay as they were.
-- **Someone whose one stay has a bar in its way isn't drawn.** The ticket says “everyone”, but no bunk holds two people, and no bar may be moved. Their notes say that a bar is in the way. Where two people's stays clash with each other, the earlier card is drawn.
+- **Someone whose one stay has a bar in its way isn't drawn.** No bunk holds two people, and no bar may be moved. Their notes say that a bar is in the way. Where two people's stays clash with each other, the earlier card is drawn.
 - The button is disabled, and D does nothing, when a press would draw nobody.
 - If a press disables the control that held the focus, the focus goes to the grid. That's the button itself, or with D, a choice in notes that are now put away.
 
@@ -68,6 +73,9 @@ It's a web page of HTML and SVG, written in Stet. Stet's pages are experimental,
 7. Each bar that's drawn from notes is the one stay which that passenger's notes allow, and no bar that's already on the grid is moved or erased.
 8. Drawing from notes gives nothing away: whom it draws, and what it says, never depend on the hidden journey.
 9. One Undo takes back a whole press of Draw from notes.
+10. A click or tap on a bar never moves or resizes it, wherever the page is scrolled to.
+11. The grid never hides the control that Tab or Shift+Tab has just reached.
+12. The film always starts with its carriage in view.
 
 The brief leaves the remarks open, so these are decided here. “Above” and “below” mean the very next bunk, on at least one shared leg. “Through the wall” means the same height in the next compartment. Counts are exact. Bunks may stand empty.
 
@@ -75,10 +83,11 @@ The brief leaves the remarks open, so these are decided here. “Above” and �
 
 The proofs cover the game's rules, and not its English, its buttons or what the screen shows. They take as given what makes each kind of remark true, which is only tested. Sentences marked † also rest on a check at run time, below.
 
-**Puzzles and the grid** (puzzle.stet, board.stet and sheet.stet, in rules/)
+**Puzzles and the grid** (puzzle.stet, board.stet, gesture.stet and sheet.stet, in rules/)
 
 - Every puzzle keeps rules 1 to 4. In particular, no journey but the hidden one fits its remarks. †
 - Your own bars always keep rules 1 and 2. A bar is refused only if it's off the train or someone is in the way, and drawing it changes nobody else's.
+- A press on any cell of a bar starts by taking hold of that passenger's bar just as it is. Finding the cell under the pointer, and telling a click from a drag, are only tested.
 - A grid counts as solved exactly when everyone is drawn and every remark is true of the bars.
 - A tick or a cross is right however you draw the remaining bars. Any remark but a count gets one once the people in it are drawn.
 - The pencil and Erase never change another passenger's marks, or marks that are put away.
@@ -135,6 +144,8 @@ The searches for a puzzle, a hint and a nudge aren't proved. Their answers are c
 - That a nudge needs all that it names. It's proved to keep nothing that its own check could spare. Through whole games, a slow model in story/reasons.tests reads the card's words and tries the step without each bar or set of notes, except the speaker's when a count is applied to someone else.
 - That a nudge's card prints what it names and quotes, and when it closes.
 - Rules 8 and 9. Whom to draw is worked out from the sheet alone, which doesn't hold the hidden journey, but no claim covers the message or Undo. When the button is disabled, and when notes say that a bar is in the way, are only tested too.
+- Rules 10 to 12, in Chromium, in windows from a phone's to a wide screen's. Also that a shaky press does what a still one does, and that the grid stays still while it's pressed. Page tests have no scrollbar, so test/holding.mjs tries that on the built page.
+- That bars have outlines in a high-contrast theme, dark or light. test/contrast.mjs reads them from the screen.
 - That Show notes stops clear of the grid, that the largest train's three lists then fit a window of 360 by 800, and that both it and Draw from notes are at least 32 px each way.
 - That a logbook from before there were notes opens whole.
 - That the generator always comes up with a puzzle. Small puzzles are also compared with a search of every journey.
@@ -153,7 +164,7 @@ It's all in site/src, with each file's tests and styles beside it.
 |-|-|
 | rules/ | Stays, remarks, deduction, the generator, the board, notes, hints, nudges and gestures |
 | story/ | Names and wording, the four trains, the saved logbook and the film's script |
-| game.stet, pen.stet, hinting.stet, focus.stet | The page's state |
+| game.stet, pen.stet, hinting.stet, focus.stet, scrolling.stet | The page's state |
 | app.stet, views/ | The page |
 | art/ | The SVG people, carriage and scenery |
 
