@@ -13,7 +13,7 @@ It's a web page of HTML and SVG, written in Stet. Stet's pages are experimental,
 
 - Pick a passenger and drag along a row, or tap their first leg and then their last. Drag a bar's ends to resize it, and its middle to move it. The pencil marks where someone without a bar might have been. The **?** button lists the keys.
 - A press is a click until it has gone 8 px from where it went down. From then on it's a drag, even if it comes back. That goes for mouse and finger, bars and empty cells, ink and pencil.
-- The grid stays where it is on the screen while you press it, and the page can't be scrolled until you let go, or drop the stroke with Escape or a tool's key. If the press picks someone with shorter notes, the grid doesn't jump afterward either, so the page may keep some empty room at its foot until you scroll up.
+- The grid stays where it is on the screen while you press it, so scrolling can't move it until you let go, or drop the stroke with Escape or a tool's key. If the press picks someone with shorter notes, the grid doesn't jump afterward either, so the page may keep some empty room at its foot until you scroll up.
 - Whatever Tab or Shift+Tab reaches is scrolled into view, clear of the grid.
 - In a high-contrast theme each bar has an outline, on the page and in the film. The picked passenger's is heavier, and in the theme's highlight color.
 - A remark is ticked or crossed once the people in it are drawn, or everyone if it's a count. A cross may come sooner, but someone who isn't drawn is supposed to be anywhere, even in a bunk that's full, since earlier crosses would do your thinking. **Exact meanings** spells each one out.

@@ -10,7 +10,12 @@ nav > :global(button:hover) { background: #ffffff24 }
 
 /* In a low window the first column narrows, so that the picture leaves room for the grid. */
 main { display: grid; grid-template-columns: min(58%, max(38rem, (100vh - 28rem) * 2.5)) minmax(0, 1fr); gap: 1.4rem }
-.desk, .evidence { display: flex; flex-direction: column; gap: 0.7rem }
+.desk { display: flex; flex-direction: column; gap: 0.7rem }
+.evidence { display: grid; grid-template: auto auto 1fr / minmax(0, 1fr) 0; row-gap: 0.7rem }
+
+/* A changing min-height would stop the browser from keeping the cards in place, and this doesn't. */
+.prop { grid-area: 1 / 2 / -1 }
+
 .berth-list { padding: 0.7rem 0.9rem }
 
 /* The grid stays in sight while the remarks scroll, wherever there's height enough for that. */

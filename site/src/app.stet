@@ -102,10 +102,11 @@ view Workspace() {
         <Toolbar/>
       </section>
     </div>
-    <div class="evidence" style.min-height="{scrolling.evidence_min_height}px">
+    <div class="evidence">
       if hinting.offered is some(offered) { <HintCard offered={offered}/> } else { <Status/> }
       <Notes/>
       <Passengers/>
+      <div class="prop" style.height="{scrolling.evidence_min_height}px"></div>
     </div>
   </main>
 }

@@ -173,6 +173,7 @@ test "a slip of 7 px across a line only picks a bar, and a drag of 12 px moves i
   device.stroke(tab, start, [(-7.0, 0.0)])
   expect whereabouts(tab) == ["Detective: upper 2, Cray to Ember"] and picked(tab) == ["Detective"]
   expect tab.is_disabled("Undo")
+  wait(1s)
   device.stroke(tab, start, [(-12.0, 0.0)])
   expect whereabouts(tab) == ["Detective: upper 2, Brume to Dunlo"]
 }
@@ -229,5 +230,19 @@ test "a press that has gone 8 px in any direction is a drag, even if it comes ba
     device.stroke(tab, start, [farthest, (-3.0, 0.0)])
     expect whereabouts(tab) == ["Detective: lower 1, Ansk to Cray"]
     tab.click("Undo")
+  }
+}
+
+test "on a phone, a tap on a bar leaves the cards where they were too" {
+  set_time_limit(120s)
+  tab = open_with_three_bars(:grand)
+  tab.resize(360, 800)
+  tab.scroll_by(css(".berth-list"), 0.0, 1500.0)
+  cards = tab.bounding_box(css(".cards"))
+  for bar in tab.bounding_boxes(css(".bar")) {
+    Device.finger.go_down(tab, middle(bar))
+    wait(100ms)
+    Device.finger.come_up(tab)
+    expect (tab.bounding_box(css(".cards")).y - cards.y).abs() < 2.0
   }
 }

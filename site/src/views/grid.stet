@@ -53,7 +53,7 @@ pub view Grid() {
     pen.point_at(cell_under(event))
   }
 
-  // A release is never reported if a menu opens first, and the page can't scroll during a stroke.
+  // A release is never reported if a menu opens first, and a stroke keeps the grid from scrolling.
   task drop_abandoned_stroke {
     run while pen.is_down
 
