@@ -1,5 +1,5 @@
 import test_tabs { css, open_tab }
-import ./playing { cell, drag, draw, solve, whereabouts }
+import ./playing { cell, drag, draw, solve, star, whereabouts }
 
 with test_tabs
 
@@ -104,7 +104,7 @@ test "the status line follows the game from the first bar to the last" {
   draw(tab, "Magician", 0, 1, 3)
   expect tab.texts(status) == ["2 of 4 drawn, but your bars contradict three remarks."]
   solve(tab)
-  expect tab.texts(status) == ["★ Solved unaided. The berth list is whole again."]
+  expect tab.texts(status) == [star]
 }
 
 test "the rules can be read, and keys don't reach the grid behind them" {

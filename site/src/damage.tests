@@ -1,11 +1,10 @@
 // What the page does with a saved logbook that has been damaged.
 import test_tabs { BrowserTab, css, open_blank_tab, open_tab, wait }
-import ./playing { cell, draw, solve, struck, whereabouts }
+import ./playing { cell, draw, solve, star, struck, whereabouts }
 
 with test_tabs
 
 const apology = "Some of your saved progress couldn’t be read."
-const star = "★ Solved unaided. The berth list is whole again."
 const nurse = "Nurse: upper 2, Ansk to Cray"
 
 fn saved(tab: BrowserTab) -> Text { tab.stored(:local, "logbook") else panic("nothing is saved") }

@@ -1,7 +1,9 @@
 import test_tabs { BrowserTab, css, open_tab, role, wait }
-import ./playing { cell, click_each, draw, point, settle, struck, whereabouts }
+import ./playing {
+  cell, click_each, draw, no_star, picked, point, settle, settle_everyone, star, struck,
+  whereabouts,
+}
 import ./story/crossing { Crossing, Ticket }
-import ./story/names
 
 with test_tabs
 
@@ -49,7 +51,7 @@ test "D draws everyone who's settled, whoever is picked, as one Undo that's save
   tab.press("d")
   expect whereabouts(tab) == [true_detective, true_magician]
   expect messages(tab) == ["Drew the detective and the magician from your notes."]
-  expect tab.texts(css(".passenger.selected strong")) == ["Nurse"]
+  expect picked(tab) == ["Nurse"]
   pencil = role(:button, "Pencil")
   expect tab.attribute(pencil, "aria-pressed") == "true" and tab.is_focused(pencil)
   expect tab.count(css(".noted")) == 1
@@ -93,7 +95,7 @@ test "one press can solve the crossing, play the film and earn the star" {
   tab.click(button)
   expect messages(tab)
     == ["Drew the detective, the magician, the nurse and the violinist from your notes."]
-  expect tab.is_visible("★ Solved unaided. The berth list is whole again.")
+  expect tab.is_visible(star)
   wait(1s)
   expect tab.is_visible("Solved! Here’s how the night went")
   tab.click("Close")
@@ -104,13 +106,9 @@ test "one press draws all ten on the largest train, and one Undo takes them back
   set_time_limit(180s)
   played = Crossing(Ticket { service: :grand, number: 37 })
   tab = open_tab("/?train=grand&no=37")
-  for passenger, stay in played.puzzle.journey {
-    (from, to) = (played.stations[stay.from], played.stations[stay.to])
-    settle(tab, played.cast[passenger].title, names.bunk(played, stay.bunk), from, to)
-  }
-
+  settle_everyone(tab, played)
   tab.press("d")
-  expect tab.is_visible("★ Solved unaided. The berth list is whole again.")
+  expect tab.is_visible(star)
   expect messages(tab) == [
     "Drew the astronomer, the chef, the detective, the florist, the judge, the librarian, the magician, the pilot, the sailor and the violinist from your notes.",
   ]
@@ -136,7 +134,7 @@ test "a hint or a nudge closes as it would for a bar drawn by hand, and still co
   draw(tab, "Nurse", 2, 0, 1)
   note_magician(tab)
   tab.click(button)
-  expect tab.is_visible("Solved. The berth list is whole again.")
+  expect tab.is_visible(no_star)
 }
 
 test "a bar in the way is left alone, and the notes say why their passenger isn't drawn" {

@@ -1,5 +1,5 @@
 import test_tabs { css, open_tab }
-import ./playing { cell, draw, whereabouts }
+import ./playing { cell, draw, no_star, whereabouts }
 
 with test_tabs
 
@@ -102,7 +102,7 @@ test "hints alone finish the largest train, on the rows that the cards name" {
     for button in ["Hint", "Talk me through it", "Draw that bar"] { tab.click(button) }
   }
 
-  expect tab.is_visible("Solved. The berth list is whole again.")
+  expect tab.is_visible(no_star)
   expect tab.count(css(".remark.kept")) == 27 and tab.count(css(".remark")) == 27
   expect whereabouts(tab)[1..3]
     == ["Beekeeper: middle 2, Dunlo to Holt", "Chef: upper 3, Ansk to Dunlo"]

@@ -1,11 +1,9 @@
 import test_tabs { BrowserTab, css, open_tab }
-import ./playing { cell, click_each, draw, solve, struck, whereabouts }
+import ./playing { card, cell, click_each, draw, no_star, solve, struck, whereabouts }
 
 with test_tabs
 
 const three_legs = "Magician: “I rode three legs, and felt every mile.”"
-
-fn card(tab: BrowserTab) -> List<Text> { tab.texts(css(".hint h2, .hint p")) }
 
 // Asks for a step and follows it. Returns what the card said under its heading.
 fn take_step(tab: BrowserTab) -> List<Text> {
@@ -194,7 +192,7 @@ test "asking for a nudge costs the star" {
   tab = open_tab("/")
   click_each(tab, ["Nudge", "Close the nudge"])
   solve(tab)
-  expect tab.is_visible("Solved. The berth list is whole again.") and tab.is_disabled("Nudge")
+  expect tab.is_visible(no_star) and tab.is_disabled("Nudge")
 }
 
 test "G asks and then explains, one card shows at a time, and the focus goes back" {

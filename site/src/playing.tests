@@ -9,6 +9,11 @@ import test_tabs { BrowserTab, css, open_tab }
 import ./rules/board { Board }
 import ./rules/stay { Passenger, Stay }
 import ./story/crossing { Crossing }
+import ./story/names
+
+// What the status line says of a solved crossing.
+pub const star = "★ Solved unaided. The berth list is whole again."
+pub const no_star = "Solved. The berth list is whole again."
 
 pub fn cell(row: Int, leg: Int) -> Text { css("#cell-{row}-{leg}") }
 
@@ -52,6 +57,11 @@ pub fn whereabouts(tab: BrowserTab) -> List<Text> {
   found
 }
 
+pub fn picked(tab: BrowserTab) -> List<Text> { tab.texts(css(".passenger.selected strong")) }
+
+// The lines on the card of a hint or a nudge, from its heading down. It's empty if none is open.
+pub fn card(tab: BrowserTab) -> List<Text> { tab.texts(css(".hint h2, .hint p")) }
+
 pub fn click_each(tab: BrowserTab, buttons: [Str]) {
   for button in buttons { tab.click(button) }
 }
@@ -60,6 +70,14 @@ pub fn click_each(tab: BrowserTab, buttons: [Str]) {
 pub fn settle(tab: BrowserTab, who: Str, bunk: Str, from: Str, to: Str) {
   tab.click(who)
   for kept in [bunk, "boarding at {from}", "leaving at {to}"] { tab.click("Keep only {kept}") }
+}
+
+// Leaves just their true stay in everyone's notes.
+pub fn settle_everyone(tab: BrowserTab, played: Crossing) {
+  for passenger, stay in played.puzzle.journey {
+    (from, to) = (played.stations[stay.from], played.stations[stay.to])
+    settle(tab, played.cast[passenger].title, names.bunk(played, stay.bunk), from, to)
+  }
 }
 
 // What shows as struck out in the picked passenger's notes, as in "upper 1" or "left at Cray".

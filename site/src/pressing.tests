@@ -1,6 +1,6 @@
 // What a mouse or a finger does between going down on the grid and coming up.
 import test_tabs { BoundingBox, BrowserTab, css, open_tab, wait }
-import ./playing { cell, draw, open_game, whereabouts }
+import ./playing { cell, draw, open_game, picked, whereabouts }
 import ./rules/board { Board }
 import ./story/crossing { Crossing, Service, Ticket }
 
@@ -57,8 +57,6 @@ fn corner(tab: BrowserTab, row: Int, leg: Int) -> Spot {
   box = tab.bounding_box(cell(row, leg))
   Spot { x: box.x.round(), y: box.y.round() }
 }
-
-fn picked(tab: BrowserTab) -> List<Text> { tab.texts(css(".passenger.selected strong")) }
 
 // The magician's notes are longer than the detective's, so picking the detective shortens the page.
 fn open_at_the_bottom(width: Int, height: Int) -> BrowserTab {

@@ -1,5 +1,5 @@
 import test_tabs { css, open_tab, role }
-import ../playing { cell, draw, whereabouts }
+import ../playing { cell, draw, picked, whereabouts }
 
 with test_tabs
 
@@ -19,7 +19,7 @@ test "each crossing keeps its own grid, and Back returns to the last one" {
   draw(tab, tab.texts(css(".passenger strong"))[7], 5, 4, 5)
   tab.back()
   expect whereabouts(tab) == ["Nurse: upper 2, Ansk to Cray"]
-  expect tab.texts(css(".passenger.selected strong")) == ["Detective"]
+  expect picked(tab) == ["Detective"]
   expect tab.attribute(cell(0, 0), "tabindex") == "0"
 }
 

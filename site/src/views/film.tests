@@ -1,8 +1,7 @@
 // Most of these use the largest train, since it alone has middle bunks, and its grid isn't square.
 import test_tabs { BoundingBox, BrowserTab, css, open_blank_tab, open_tab, wait }
-import ../playing { draw_stay, settle, solve }
+import ../playing { draw_stay, settle_everyone, solve }
 import ../story/crossing { Crossing, Ticket }
-import ../story/names
 import ../story/reader { Berth }
 
 with test_tabs
@@ -149,11 +148,7 @@ test "the longest message from Draw from notes is clear of the film that follows
   played = Crossing(Ticket { service: :grand, number: 37 })
   tab = open_tab("/?train=grand&no=37")
   tab.set_reduced_motion(true)
-  for passenger, stay in played.puzzle.journey {
-    (from, to) = (played.stations[stay.from], played.stations[stay.to])
-    settle(tab, played.cast[passenger].title, names.bunk(played, stay.bunk), from, to)
-  }
-
+  settle_everyone(tab, played)
   tab.press("d")
   wait(1s)
   for (width, height) in [(360, 360), (360, 640), (513, 577), (844, 390), (1280, 800)] {

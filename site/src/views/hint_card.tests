@@ -1,7 +1,7 @@
 // What a hint relies on is proved in rules/hint.stet. These check that the card prints just that.
 import random
 import test_tabs { BrowserTab, css, open_tab }
-import ../playing { draw, open_game }
+import ../playing { card, draw, no_star, open_game }
 import ../rules/samples { scribbled_board }
 import ../rules/nudge
 import ../rules/sheet { Sheet }
@@ -48,7 +48,7 @@ test "a hint about a wrong bar names the true one that it leans on, and no other
   draw(tab, "Nurse", 2, 0, 1)
   draw(tab, "Violinist", 0, 0, 1)
   tab.click("Hint")
-  expect tab.texts(css(".hint h2, .hint p")) == [
+  expect card(tab) == [
     "Your bar for the violinist can’t be right.",
     magicians_bar,
     "Violinist: “I could hear the magician through the wall, level with my ear, shushing a rabbit.”",
@@ -143,7 +143,7 @@ test "every hint of a whole game quotes what each of its steps relies on" {
       seen.push(offered)
     }
 
-    expect tab.is_visible("Solved. The berth list is whole again.")
+    expect tab.is_visible(no_star)
     tab.close()
   }
 
@@ -195,6 +195,6 @@ test "every nudge of a whole game names and quotes what its step relies on" {
     Help.nudge(offered).follow(edit paper)
   }
 
-  expect tab.is_visible("Solved. The berth list is whole again.")
+  expect tab.is_visible(no_star)
   expect seen.any(finding => finding.step.remark is none)
 }

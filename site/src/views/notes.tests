@@ -1,5 +1,5 @@
 import test_tabs { BrowserTab, css, open_blank_tab, open_tab, role, wait }
-import ../playing { click_each, draw, solve, struck, whereabouts }
+import ../playing { click_each, draw, solve, star, struck, whereabouts }
 
 with test_tabs
 
@@ -81,7 +81,7 @@ test "notes, right or wrong, change no tick or cross and cost no star" {
   ])
   expect tab.count(css(".kept, .broken")) == 0
   solve(tab)
-  expect tab.is_visible("★ Solved unaided. The berth list is whole again.")
+  expect tab.is_visible(star)
 }
 
 test "the notes go with their crossing, from the largest train to the smallest" {
