@@ -1,6 +1,6 @@
 import random { Rng }
 import test_tabs { BrowserTab, css, open_tab }
-import ./playing { cell, draw, whereabouts }
+import ./playing { cell, draw, struck, whereabouts }
 
 with test_tabs
 
@@ -110,4 +110,17 @@ test "a tab can undo all its work, until it leaves the crossing or another tab c
       expect player.tab.is_disabled("Redo") == player.future.is_empty()
     }
   }
+}
+
+test "Undo takes back the last 1,000 changes, and no more" {
+  set_time_limit(180s)
+  tab = open_tab("/")
+  draw(tab, "Nurse", 2, 0, 1)
+  tab.click("Magician")
+  tab.focus("Strike out upper 1")
+  for _ in 0..1000 { tab.press("enter") }
+  for _ in 0..999 { tab.press("ctrl+z") }
+  expect tab.is_enabled("Undo") and struck(tab) == ["upper 1"]
+  tab.click("Undo")
+  expect tab.is_disabled("Undo") and whereabouts(tab) == ["Nurse: upper 2, Ansk to Cray"]
 }

@@ -1,5 +1,5 @@
 import test_tabs { css, open_tab }
-import ./playing { cell, draw, no_star, whereabouts }
+import ./playing { card, cell, click_each, draw, no_star, picked, whereabouts }
 
 with test_tabs
 
@@ -107,4 +107,36 @@ test "hints alone finish the largest train, on the rows that the cards name" {
   expect whereabouts(tab)[1..3]
     == ["Beekeeper: middle 2, Dunlo to Holt", "Chef: upper 3, Ansk to Dunlo"]
   expect tab.name_of(cell(4, 3)) == "middle 2, Dunlo to Ember: the beekeeper"
+}
+
+test "a hint's remarks are highlighted on the cards and beside the notes, whoever is picked" {
+  tab = open_tab("/")
+  draw(tab, "Magician", 3, 1, 3)
+  tab.click("Hint")
+  expect picked(tab) == ["Violinist"]
+  on_the_cards = [1, 2, 3, 4].map(at => tab.count(css(".passenger:nth-of-type({at}) .hinted")))
+  expect on_the_cards == [2, 0, 0, 2]
+  speakers = tab.texts(css(".mention b")).map(name => name.trim())
+  expect speakers == ["Detective:", "Nurse:", "Violinist:", "Violinist:"]
+  expect tab.texts(css(".mention:not(.quoted) b")).map(name => name.trim()) == ["Nurse:"]
+
+  tab.click("Nurse")
+  expect card(tab)[0] == "You can work out the violinist."
+  expect tab.count(css(".passenger .hinted")) == 4
+  expect tab.count(css(".mention")) == 1 and tab.count(css(".mention.quoted")) == 0
+}
+
+test "a hint starts over once it's closed, and Hint explains the one that Nudge gave" {
+  tab = open_tab("/")
+  click_each(tab, ["Hint", "Talk me through it", "Close the hint", "Hint"])
+  expect tab.count(css(".cited")) == 4 and tab.count(css(".conclusion")) == 0
+
+  tab.click("Close the hint")
+  draw(tab, "Violinist", 1, 0, 2)
+  tab.click("Nudge")
+  said = card(tab)
+  expect said[0] == "Your bar for the violinist can’t be right."
+  expect tab.is_visible("Talk me through it")
+  tab.click("Hint")
+  expect card(tab) == said + ["Your bar doesn’t fit that."] and tab.is_visible("Erase that bar")
 }

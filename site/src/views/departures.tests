@@ -1,5 +1,5 @@
 import test_tabs { css, open_tab, role }
-import ../playing { cell, draw, picked, whereabouts }
+import ../playing { cell, click_each, draw, picked, whereabouts }
 
 with test_tabs
 
@@ -47,8 +47,21 @@ test "a crossing that was begun from a friend's link can be found again" {
 test "an address that names no crossing opens the last one" {
   set_time_limit(120s)
   tab = open_tab("/?train=local&no=3")
-  for wrong in ["/", "/?train=ghost&no=1", "/?train=local&no=0", "/?train=local&no=x"] {
+  for wrong in [
+    "/", "/?train=ghost&no=1", "/?train=local&no=0", "/?train=local&no=10000", "/?train=local&no=x",
+  ] {
     tab.visit(wrong)
     expect tab.is_visible("Milk Train No. 3") and tab.address() == "/?train=local&no=3"
   }
+}
+
+test "another crossing resets the pen, and keeps Exact meanings on until a reload" {
+  tab = open_tab("/")
+  click_each(tab, ["Violinist", "Pencil", "Exact meanings"])
+  click_each(tab, ["Milk Train No. 1", "Milk Train No. 2, not started"])
+  expect picked(tab) == ["Detective"]
+  expect tab.attribute(role(:button, "Pencil"), "aria-pressed") == "false"
+  expect tab.count(css(".passenger li")) == 5 and tab.count(css(".passenger li small")) == 5
+  tab.reload()
+  expect tab.count(css(".passenger li")) == 5 and tab.count(css(".passenger li small")) == 0
 }

@@ -1,5 +1,5 @@
 import test_tabs { css, open_tab, role, wait }
-import ../playing { draw, solve, whereabouts }
+import ../playing { click_each, draw, no_star, solve, star, whereabouts }
 
 with test_tabs
 
@@ -79,4 +79,34 @@ test "going Back never gives another crossing away" {
   if each(true, false) { tab.click("Show me") }
   tab.back()
   expect tab.is_visible("Milk Train No. 1") and not tab.is_visible(role(:dialog))
+}
+
+test "a second solve plays the film again, and help after the first leaves the star" {
+  tab = open_tab("/")
+  tab.set_frame_rate(2)
+  solve(tab)
+  wait(1s)
+  click_each(tab, ["Close", "Clear the grid", "Hint", "Talk me through it", "Draw that bar"])
+  draw(tab, "Violinist", 1, 0, 1)
+  draw(tab, "Nurse", 2, 0, 1)
+  expect tab.count(css(".film")) == 0
+  draw(tab, "Detective", 2, 2, 3)
+  wait(1s)
+  expect tab.count(css(".film")) == 1
+  tab.click("Close")
+  expect tab.is_visible(star)
+}
+
+test "the film and the page both offer the next crossing, except after a train's last" {
+  (number, links) = each((9998, 1), (9999, 0))
+  tab = open_tab("/?train=local&no={number}")
+  tab.set_frame_rate(2)
+  for _ in 0..4 {
+    click_each(tab, ["Hint", "Talk me through it", "Draw that bar"])
+  }
+
+  wait(1s)
+  expect tab.count(css(".film")) == 1 and tab.count(css("dialog a", text: "Next crossing")) == links
+  tab.click("Close")
+  expect tab.is_visible(no_star) and tab.count(css("a", text: "Next crossing")) == links
 }

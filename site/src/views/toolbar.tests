@@ -1,5 +1,5 @@
 import test_tabs { css, open_tab }
-import ../playing { cell, drag, draw, point, whereabouts }
+import ../playing { cell, click_each, drag, draw, picked, point, struck, whereabouts }
 
 with test_tabs
 
@@ -68,4 +68,36 @@ test "the pencil leaves marks that are put away alone, and says why" {
   expect tab.texts(css("#cell-0-0 .mark")) == ["D"] and tab.count(css(".mark")) == 1
   expect status == ["Pencil: the detective has a bar. Erase it first, or pick someone else."]
   expect tab.is_visible("Pencil: mark the cells where the detective might have been.")
+}
+
+test "N goes round from the last passenger to the first, and marks are in the order of the cards" {
+  tab = open_tab("/")
+  tab.click("Violinist")
+  tab.press("n")
+  expect picked(tab) == ["Detective"]
+  tab.click("Pencil")
+  for who in ["Violinist", "Detective", "Nurse"] {
+    tab.click(who)
+    tab.press_in(cell(0, 0), "enter")
+  }
+
+  expect tab.texts(css("#cell-0-0 .mark")) == ["D", "N", "V"]
+  expect tab.name_of(cell(0, 0))
+    == "upper 1, Ansk to Brume: maybe the detective, the nurse or the violinist"
+}
+
+test "the pencil changes no notes, and on a bar it only picks that passenger" {
+  tab = open_tab("/")
+  click_each(tab, ["Magician", "Strike out upper 1", "Pencil"])
+  tab.press_in(cell(0, 0), "enter")
+  expect tab.texts(css("#cell-0-0 .mark")) == ["M"] and struck(tab) == ["upper 1"]
+  tab.press("enter")
+  expect tab.count(css(".mark")) == 0 and struck(tab) == ["upper 1"]
+
+  tab.click("Pencil")
+  draw(tab, "Nurse", 2, 0, 1)
+  click_each(tab, ["Magician", "Pencil"])
+  tab.press_in(cell(2, 0), "enter")
+  expect picked(tab) == ["Nurse"] and whereabouts(tab) == ["Nurse: upper 2, Ansk to Cray"]
+  expect tab.count(css(".mark")) == 0
 }
