@@ -19,12 +19,6 @@
 
 html, body { background: var(--night) }
 
-/* Otherwise a scrollbar that came with longer notes would push the grid sideways. */
-html { overflow-y: scroll }
-
-/* This leaves room for the ring round a control that Tab has scrolled to. */
-html { scroll-padding-bottom: 0.5rem }
-
 .paper { border-radius: 10px; background: var(--paper); color: var(--ink) }
 .portrait { display: block; width: 100%; height: auto; border-radius: 50% }
 

@@ -1,5 +1,4 @@
 // Who Had Which Bunk: the frame of the page.
-import browser
 import icons { Icon }
 import router
 import widgets/dialog
@@ -9,8 +8,8 @@ import widgets/tooltips
 import ./address
 import ./game
 import ./hinting
+import ./layout { Layout }
 import ./pen
-import ./scrolling
 import ./views/departures { Departures }
 import ./views/grid { Grid }
 import ./views/help { Help }
@@ -29,7 +28,7 @@ task follow_address {
   if address.current_ticket() is some(ticket) {
     if ticket != game.ticket {
       pen.reset()
-      scrolling.reset()
+      layout.reset()
       hinting.dismiss()
     }
 
@@ -84,29 +83,16 @@ view Masthead() {
 }
 
 view Workspace() {
-  var grid_height = 0.0
-
-  // Only a narrow window needs this. A page test that measures nothing runs without Chromium.
-  task measure_grid {
-    await next_draw()
-    while not Window.matches_media("(max-width: 56rem)") { await Window.wait_for(["resize"]) }
-    grid = document.query_selector(".berth-list") else panic("the workspace has no grid")
-    ResizeObserver(_ => @grid_height = grid.get_bounding_client_rect().height).observe(grid)
-  }
-
-  <main style.--grid-height="{@grid_height}px">
-    <div class="desk">
-      <Preview/>
-      <section class="berth-list paper light" aria-label="Berth list">
-        <Timetable><Grid/></Timetable>
-        <Toolbar/>
-      </section>
-    </div>
-    <div class="evidence">
+  <Layout>
+    view picture() { <Preview/> }
+    view grid_and_tools() {
+      <Timetable><Grid/></Timetable>
+      <Toolbar/>
+    }
+    view sidebar() {
       if hinting.offered is some(offered) { <HintCard offered={offered}/> } else { <Status/> }
       <Notes/>
       <Passengers/>
-      <div class="prop" style.height="{scrolling.evidence_min_height}px"></div>
-    </div>
-  </main>
+    }
+  </Layout>
 }

@@ -1,8 +1,7 @@
 // Where the page sends the focus. A hint's or a nudge's card borrows it, and gives it back when it
 // closes. A focus that has nowhere else to be goes to the grid.
 import browser
-
-const gap_above_notes = 7.0
+import ./layout
 
 var asked_from: HTMLElement? = none
 
@@ -14,6 +13,7 @@ pub fn lend_to_card() {
   }
 
   Window.focus("hint")
+  layout.scroll_to_hint()
 }
 
 // Call this while the card is still drawn.
@@ -40,16 +40,10 @@ pub action rescue_if_disabled() {
   if place.matches(":disabled") { go_to_grid() }
 }
 
-// The grid stays at the top of a narrow screen, and its height depends on the train and the window.
-// So it's measured, to leave the notes all the room that there is.
 pub fn go_to_notes() {
   notes = document.query_selector("#notes") else return
-  grid = document.query_selector(".berth-list") else return
   notes.focus(prevent_scroll: true)
-  notes.scroll_into_view(block: :start)
-  (panel, cover) = (notes.get_bounding_client_rect(), grid.get_bounding_client_rect())
-  edge = if cover.right > panel.left { max(cover.bottom, 0.0) } else { 0.0 }
-  window.scroll_by(0.0, min(panel.top - edge - gap_above_notes, 0.0))
+  layout.scroll_to_notes(notes)
 }
 
 fn go_to_grid() {

@@ -152,8 +152,8 @@ test "the room that kept the grid still is given back" {
   }
 
   wait(100ms)
-  (evidence, cards) = (tab.bounding_box(css(".evidence")), tab.bounding_box(css(".cards")))
-  expect evidence.y + evidence.height == cards.y + cards.height
+  (sidebar, cards) = (tab.bounding_box(css(".sidebar")), tab.bounding_box(css(".cards")))
+  expect sidebar.y + sidebar.height == cards.y + cards.height
   expect tab.bounding_box(css("html")).height < kept
 }
 

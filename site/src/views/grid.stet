@@ -2,10 +2,10 @@
 import browser
 import ../art/people { Portrait }
 import ../game
+import ../layout
 import ../pen
 import ../rules/gesture { Cell }
 import ../rules/stay { Passenger, Stay }
-import ../scrolling
 import ../story/names
 
 // A press is a click until it has gone this many pixels from where it went down.
@@ -33,7 +33,7 @@ pub view Grid() {
 
   fn press(event: PointerEvent) {
     if event.button != 0 { return }
-    scrolling.hold()
+    layout.hold_grid()
     (@pointer, @clicked_at) = (event.id, (event.client_x, event.client_y))
     cell = cell_under(event)
     pen.press(cell, across: distance(event) - F64(cell.leg))

@@ -62,7 +62,6 @@ pub fn use_tool(tool: Tool) {
     :hint | :nudge => {
       if tool == :hint { hinting.ask_for_hint() } else { hinting.ask_for_nudge() }
       focus.lend_to_card()
-      Window.scroll_to("hint")
     }
     :pencil => pen.toggle_pencil()
     :erase => game.write(@erased)
