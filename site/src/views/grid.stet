@@ -1,66 +1,17 @@
-// The timetable's cells and bars, and the pointer and keys that draw on them.
-import browser
+// The timetable's cells and bars, and the keys that move among them.
 import ../art/people { Portrait }
 import ../game
-import ../layout
 import ../pen
+import ../pointer
 import ../rules/gesture { Cell }
 import ../rules/stay { Passenger, Stay }
 import ../story/names
 
-// A press is a click until it has gone this many pixels from where it went down.
-const least_drag = 8.0
-
 live bunks = game.current.train().bunks()
 live legs = game.current.train().legs
 
-// How many legs along the grid the pointer is.
-fn distance(event: PointerEvent) -> F64 { event.x / event.width * F64(@legs) }
-
-// A pointer that has left the grid counts as being in the nearest cell.
-fn cell_under(event: PointerEvent) -> Cell {
-  row = (event.y / event.height * F64(@bunks.size)).floor().to_int_clamped(0, @bunks.size - 1)
-  Cell { bunk: @bunks[row], leg: distance(event).floor().to_int_clamped(0, @legs - 1) }
-}
-
 pub view Grid() {
-  // Only the latest pointer to go down can draw, so a second finger can't pull at the first's bar.
-  var pointer: Int? = none
   var cursor = (0, 0)
-
-  // Where in the window that pointer went down, or none once it has made a drag.
-  var clicked_at: (F64, F64)? = none
-
-  fn press(event: PointerEvent) {
-    if event.button != 0 { return }
-    layout.hold_grid()
-    (@pointer, @clicked_at) = (event.id, (event.client_x, event.client_y))
-    cell = cell_under(event)
-    pen.press(cell, across: distance(event) - F64(cell.leg))
-  }
-
-  fn move(event: PointerEvent) {
-    if @pointer == event.id and pen.is_down {
-      if @clicked_at is some((x, y))
-          and (event.client_x - x).hypot(event.client_y - y) < least_drag {
-        return
-      }
-
-      @clicked_at = none
-      pen.drag_to(cell_under(event))
-    }
-
-    pen.point_at(cell_under(event))
-  }
-
-  // A release is never reported if a menu opens first, and a stroke keeps the grid from scrolling.
-  task drop_abandoned_stroke {
-    run while pen.is_down
-
-    window.on_pointermove(moved => {
-      if @pointer == moved.pointer_id and moved.buttons == 0 { pen.cancel() }
-    })
-  }
 
   fn move_cursor(down: Int, right: Int) {
     row = (@cursor.0 + down).clamp(0, @bunks.size - 1)
@@ -73,10 +24,10 @@ pub view Grid() {
     role="group"
     style.--selected-color={game.current.cast[pen.selected].color}
     aria-label="Bunks by leg"
-    on.pointerdown={press(event)}
-    on.pointermove={move(event)}
-    on.pointerup={if @pointer == event.id { pen.release() }}
-    on.pointercancel={if @pointer == event.id { pen.cancel() }}
+    on.pointerdown={pointer.press(event)}
+    on.pointermove={pointer.move(event)}
+    on.pointerup={pointer.release(event)}
+    on.pointercancel={pointer.cancel(event)}
     on.keydown.up.prevent={move_cursor(-1, 0)}
     on.keydown.down.prevent={move_cursor(1, 0)}
     on.keydown.left.prevent={move_cursor(0, -1)}
