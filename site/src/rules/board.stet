@@ -1,5 +1,5 @@
 // What the player has drawn.
-import ./options { Notes, Options, admit, could_be_true }
+import ./options { Working, Options, admits, could_be_true }
 import ./puzzle { Puzzle, is_answer }
 import ./remark { Remark }
 import ./stay { Passenger, Stay, Train, clash }
@@ -91,9 +91,9 @@ pub fn Board.solves(self, puzzle: Puzzle) -> Bool {
 }
 
 // What the bars alone say about everyone.
-pub fn Board.notes(self) -> Notes {
+pub fn Board.working(self) -> Working {
   claim every stays: List<Stay> {
-    if @leads_to(stays) and every stay in stays { @train.fits(stay) } { admit(result, stays) }
+    if @leads_to(stays) and every stay in stays { @train.fits(stay) } { admits(result, stays) }
   }
 
   @bars.map(bar => if bar is some(stay) { Options.only(stay) } else { Options.anywhere_on(@train) })
@@ -119,7 +119,7 @@ pub fn Board.verdict(self, remark: Remark) -> Verdict {
     }
   }
 
-  if not could_be_true(remark, @notes()) { return :broken }
+  if not could_be_true(remark, @working()) { return :broken }
   if @confirms(remark) { :kept } else { :open }
 }
 

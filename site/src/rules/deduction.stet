@@ -1,6 +1,6 @@
 // Reasoning that a person could follow. Each step takes one remark, and crosses options out for one
 // passenger. It never guesses, so whatever it settles is the only answer.
-import ./options { Notes, Options, admit, could_be_true }
+import ./options { Working, Options, admits, could_be_true }
 import ./remark { Remark }
 import ./stay { Passenger, Stay, Train, clash }
 
@@ -22,10 +22,10 @@ pub spec fn Step.remark_holds(self, remarks: [Remark], stays: [Stay]) -> Bool {
   if @remark is some(index) and index < remarks.size { remarks[index].is_true_of(stays) }
 }
 
-pub fn blank_notes(train: Train) -> Notes {
+pub fn blank_working(train: Train) -> Working {
   claim every stays: List<Stay> {
     if stays.size == train.passengers and every stay in stays { train.fits(stay) } {
-      admit(result, stays)
+      admits(result, stays)
     }
   }
 
@@ -33,14 +33,14 @@ pub fn blank_notes(train: Train) -> Notes {
 }
 
 // The passenger's possible stays, without those that someone else is sure to be in the way of.
-pub fn free_stays(passenger: Passenger, notes: [Options]) -> List<Stay> {
-  require passenger < notes.size
+pub fn free_stays(passenger: Passenger, working: [Options]) -> List<Stay> {
+  require passenger < working.size
   claim every stays: List<Stay> {
-    if never_clash(stays) and admit(notes, stays) { result.has(stays[passenger]) }
+    if never_clash(stays) and admits(working, stays) { result.has(stays[passenger]) }
   }
 
-  var free = notes[passenger].stays()
-  for other, theirs in notes {
+  var free = working[passenger].stays()
+  for other, theirs in working {
     if other != passenger and theirs.bunks.size == 1 {
       free.retain(stay => not theirs.blocks(stay))
     }
@@ -50,11 +50,16 @@ pub fn free_stays(passenger: Passenger, notes: [Options]) -> List<Stay> {
 }
 
 // Supposes each of these stays for the passenger in turn, and keeps those that the remark allows.
-pub fn Step.survivors(self, remarks: [Remark], candidates: [Stay], take notes: Notes) -> Options {
-  require @passenger < notes.size
+pub fn Step.survivors(
+  self,
+  remarks: [Remark],
+  candidates: [Stay],
+  take working: Working,
+) -> Options {
+  require @passenger < working.size
   claim every stays: List<Stay> {
     if @remark_holds(remarks, stays)
-        and admit(old notes, stays)
+        and admits(old working, stays)
         and candidates.has(stays[@passenger]) {
       result.allows(stays[@passenger])
     }
@@ -63,8 +68,8 @@ pub fn Step.survivors(self, remarks: [Remark], candidates: [Stay], take notes: N
   var kept = Options { bunks: [], boardings: [], leavings: [] }
   for stay in candidates {
     if kept.allows(stay) { continue }
-    notes[@passenger] = Options.only(stay)
-    if @remark is some(index) and not could_be_true(remarks[index], notes) { continue }
+    working[@passenger] = Options.only(stay)
+    if @remark is some(index) and not could_be_true(remarks[index], working) { continue }
     kept.add(stay)
   }
 
@@ -72,17 +77,17 @@ pub fn Step.survivors(self, remarks: [Remark], candidates: [Stay], take notes: N
 }
 
 // Returns whether anything was crossed out.
-pub fn Step.apply(self, remarks: [Remark], edit notes: Notes) -> Bool {
+pub fn Step.apply(self, remarks: [Remark], edit working: Working) -> Bool {
   // A step relies on no remark but its own.
   claim every stays: List<Stay> {
-    if @remark_holds(remarks, stays) and never_clash(stays) and admit(old notes, stays) {
-      admit(notes, stays)
+    if @remark_holds(remarks, stays) and never_clash(stays) and admits(old working, stays) {
+      admits(working, stays)
     }
   }
 
-  kept = @survivors(remarks, free_stays(@passenger, notes), notes)
-  has_narrowed = kept.count() < notes[@passenger].count()
-  notes[@passenger] = kept
+  kept = @survivors(remarks, free_stays(@passenger, working), working)
+  has_narrowed = kept.count() < working[@passenger].count()
+  working[@passenger] = kept
   has_narrowed
 }
 
@@ -111,24 +116,24 @@ fn Step.subtlety(self, remarks: [Remark]) -> Int {
 
 // A count says something about everyone else too, but that's only fair to ask of a person once the
 // speaker's bunk is known.
-pub fn Step.is_worth_trying(self, remarks: [Remark], notes: [Options]) -> Bool {
-  if notes[@passenger].settled() is not none { return false }
+pub fn Step.is_worth_trying(self, remarks: [Remark], working: [Options]) -> Bool {
+  if working[@passenger].stay_if_one_choice_each() is not none { return false }
   remark = remarks[@remark else return true]
-  remark.mentions(@passenger) or notes[remark.speaker].bunks.size == 1
+  remark.mentions(@passenger) or working[remark.speaker].bunks.size == 1
 }
 
 // Takes steps until none of them crosses anything out. Returns whether any did.
-pub fn deduce(remarks: [Remark], edit notes: Notes) -> ignorable Bool {
+pub fn deduce(remarks: [Remark], edit working: Working) -> ignorable Bool {
   claim every stays: List<Stay> {
-    if agree(remarks, stays) and admit(old notes, stays) { admit(notes, stays) }
+    if agree(remarks, stays) and admits(old working, stays) { admits(working, stays) }
   }
 
-  steps = all_steps(remarks, notes.size)
+  steps = all_steps(remarks, working.size)
   var has_narrowed = false
   loop {
     var is_stuck = true
     for step in steps {
-      if step.is_worth_trying(remarks, notes) and step.apply(remarks, edit notes) {
+      if step.is_worth_trying(remarks, working) and step.apply(remarks, edit working) {
         is_stuck = false
       }
     }
@@ -144,11 +149,11 @@ pub fn settles(train: Train, remarks: [Remark], journey: [Stay]) -> Bool {
     if result and train.is_journey(stays) and agree(remarks, stays) { stays == journey }
   }
 
-  var notes = blank_notes(train)
-  deduce(remarks, edit notes)
-  if notes.size != journey.size { return false }
+  var working = blank_working(train)
+  deduce(remarks, edit working)
+  if working.size != journey.size { return false }
   for passenger, stay in journey {
-    if notes[passenger].settled() != stay { return false }
+    if working[passenger].stay_if_one_choice_each() != stay { return false }
   }
 
   true

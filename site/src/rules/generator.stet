@@ -126,17 +126,17 @@ fn shuffled_by_charm(remarks: [Remark], edit rng: Rng) -> List<Remark> {
 // anyone speaks again.
 fn enough_to_settle(train: Train, offered: [Remark]) -> List<Remark> {
   var chosen = List<Remark>()
-  var notes = deduction.blank_notes(train)
+  var working = deduction.blank_working(train)
   for turn in 1..=offered.size {
     for remark in offered {
       if chosen.count(other => other.speaker == remark.speaker) >= turn { continue }
-      if deduction.deduce([remark], edit notes) or turn == 1 {
+      if deduction.deduce([remark], edit working) or turn == 1 {
         chosen.push(remark)
-        deduction.deduce(chosen, edit notes)
+        deduction.deduce(chosen, edit working)
       }
     }
 
-    if notes.all(options => options.settled() is not none) { break }
+    if working.all(options => options.stay_if_one_choice_each() is not none) { break }
   }
 
   chosen

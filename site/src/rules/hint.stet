@@ -1,7 +1,7 @@
 // A hint is a short line of reasoning, from the bars that are right to one that's missing or wrong.
 import ./board { Board }
 import ./deduction { Step, never_clash }
-import ./options { Notes, Options, admit }
+import ./options { Working, Options, admits }
 import ./puzzle { Puzzle }
 import ./remark { Remark }
 import ./stay { Passenger, Stay, clash }
@@ -181,18 +181,18 @@ fn hint_from_true_bars(puzzle: Puzzle, board: Board) -> Hint? {
 
   if board.shows(puzzle.journey) { return none }
   given = true_bars(puzzle, board)
-  var notes = given.notes()
+  var working = given.working()
 
   // The same steps settled the puzzle from a blank grid, and true bars can only help them.
-  (goal, steps) = argue(puzzle.remarks, notes, goals(puzzle, board))
+  (goal, steps) = argue(puzzle.remarks, working, goals(puzzle, board))
     else panic("the remarks give no hint for an unsolved board")
-  needed = without_detours(puzzle.remarks, notes, goal, steps)
-  plainest = without_idle_remarks(puzzle.remarks, notes, needed)
-  findings = retrace(puzzle, edit notes, plainest)
+  needed = without_detours(puzzle.remarks, working, goal, steps)
+  plainest = without_idle_remarks(puzzle.remarks, working, needed)
+  findings = retrace(puzzle, edit working, plainest)
 
   // The search for steps needn't be trusted, since this checks where they lead.
-  if not goal.is_met(puzzle.remarks, notes) { panic("a hint's steps fall short of its advice") }
-  Hint { goal, given, findings, objection: goal.objection(puzzle.remarks, notes) }
+  if not goal.is_met(puzzle.remarks, working) { panic("a hint's steps fall short of its advice") }
+  Hint { goal, given, findings, objection: goal.objection(puzzle.remarks, working) }
 }
 
 // The given bars, less the first that the hint can do without. It's none if they're all needed.
@@ -204,55 +204,60 @@ fn Hint.fewer_bars(self, remarks: [Remark]) -> Board? {
   for passenger, bar in @given.bars {
     var fewer = copy @given
     fewer.erase(passenger)
-    if bar is not none and @follows_from(remarks, fewer.notes()) { return fewer }
+    if bar is not none and @follows_from(remarks, fewer.working()) { return fewer }
   }
 
   none
 }
 
-// Whether the same steps lead from these notes to the same findings and advice, on the same
+// Whether the same steps lead from this working to the same findings and advice, on the same
 // grounds.
-fn Hint.follows_from(self, remarks: [Remark], take notes: Notes) -> Bool {
+fn Hint.follows_from(self, remarks: [Remark], take working: Working) -> Bool {
   claim every stays: List<Stay> {
-    if result and admit(old notes, stays) { @is_sound(remarks, stays) }
+    if result and admits(old working, stays) { @is_sound(remarks, stays) }
   }
 
   for at, finding in @findings {
     invariant every stays: List<Stay> {
-      if admit(old notes, stays) { each_follows(@findings[..at], remarks, stays) }
+      if admits(old working, stays) { each_follows(@findings[..at], remarks, stays) }
     }
 
     invariant every stays: List<Stay> {
-      if admit(old notes, stays) and are_true(@findings[..at], stays) { admit(notes, stays) }
+      if admits(old working, stays) and are_true(@findings[..at], stays) { admits(working, stays) }
     }
 
-    if not finding.follows_from(remarks, notes) { return false }
-    notes[finding.step.passenger] = finding.after
+    if not finding.follows_from(remarks, working) { return false }
+    working[finding.step.passenger] = finding.after
   }
 
-  @goal.is_met(remarks, notes) and @goal.objection(remarks, notes) == @objection
+  @goal.is_met(remarks, working) and @goal.objection(remarks, working) == @objection
 }
 
-fn Finding.follows_from(self, remarks: [Remark], notes: Notes) -> Bool {
+fn Finding.follows_from(self, remarks: [Remark], working: Working) -> Bool {
   claim every stays: List<Stay> {
-    if result and admit(notes, stays) and @grounds_hold(remarks, stays) { @is_true_of(stays) }
+    if result and admits(working, stays) and @grounds_hold(remarks, stays) { @is_true_of(stays) }
   }
 
-  @after.includes(@retaken(remarks, notes))
+  @after.includes(@retaken(remarks, working))
 }
 
-// What the step leaves open if it starts from these notes. A finding that doesn't own up to the
+// What the step leaves open if it starts from this working. A finding that doesn't own up to the
 // rule of the bunks has to do without it.
-pub fn Finding.retaken(self, remarks: [Remark], notes: Notes) -> Options {
+pub fn Finding.retaken(self, remarks: [Remark], working: Working) -> Options {
   claim every stays: List<Stay> {
-    if admit(notes, stays) and @grounds_hold(remarks, stays) {
+    if admits(working, stays) and @grounds_hold(remarks, stays) {
       result.allows(stays[@step.passenger])
     }
   }
 
   who = @step.passenger
-  candidates = if @needs_free_bunk { deduction.free_stays(who, notes) } else { notes[who].stays() }
-  @step.survivors(remarks, candidates, notes)
+  candidates = if @needs_free_bunk {
+    deduction.free_stays(who, working)
+  } else {
+    working[who].stays()
+  }
+
+  @step.survivors(remarks, candidates, working)
 }
 
 proof fn findings_chain(findings: [Finding], remarks: [Remark], stays: [Stay]) {
@@ -293,49 +298,54 @@ fn true_bars(puzzle: Puzzle, board: Board) -> Board {
   kept
 }
 
-fn Goal.is_met(self, remarks: [Remark], notes: Notes) -> Bool {
+fn Goal.is_met(self, remarks: [Remark], working: Working) -> Bool {
   match @advice {
-    :draw(stay) => notes[@passenger].settled() == stay
-    :erase(_) => @objection(remarks, notes) is not none
+    :draw(stay) => working[@passenger].stay_if_one_choice_each() == stay
+    :erase(_) => @objection(remarks, working) is not none
   }
 }
 
 // The plainest step that would cross out the bar that's to be erased, if there's one yet.
-fn Goal.objection(self, remarks: [Remark], take notes: Notes) -> Step? {
+fn Goal.objection(self, remarks: [Remark], take working: Working) -> Step? {
   claim every stays: List<Stay> {
-    if result is not none and admit(old notes, stays) and objection_holds(result, remarks, stays) {
+    if result is not none
+        and admits(old working, stays)
+        and objection_holds(result, remarks, stays) {
       @is_true_of(stays)
     }
   }
 
   :erase(stay) = @advice else return none
-  notes[@passenger] = Options.only(stay)
+  working[@passenger] = Options.only(stay)
   bunk_rule = Step { passenger: @passenger, remark: none }
-  _ = bunk_rule.apply(remarks, edit notes)
-  if not notes[@passenger].allows(stay) { return bunk_rule }
-  for step in deduction.all_steps(remarks, notes.size) {
+  _ = bunk_rule.apply(remarks, edit working)
+  if not working[@passenger].allows(stay) { return bunk_rule }
+  for step in deduction.all_steps(remarks, working.size) {
     if step.passenger != @passenger { continue }
-    if not step.survivors(remarks, [stay], copy notes).allows(stay) { return step }
+    if not step.survivors(remarks, [stay], copy working).allows(stay) { return step }
   }
 
   none
 }
 
 // Keeps taking the plainest step that makes progress, until one of the goals is met.
-fn argue(remarks: [Remark], take notes: Notes, wanted: [Goal]) -> (Goal, List<Step>)? {
+fn argue(remarks: [Remark], take working: Working, wanted: [Goal]) -> (Goal, List<Step>)? {
   claim if result is some((goal, _)) { wanted.has(goal) }
 
-  steps = deduction.all_steps(remarks, notes.size)
+  steps = deduction.all_steps(remarks, working.size)
   var taken = List<Step>()
   loop {
-    if wanted.first_where(goal => goal.is_met(remarks, notes)) is some(met) { return (met, taken) }
-    taken.push(try take_first_step(remarks, steps, edit notes))
+    if wanted.first_where(goal => goal.is_met(remarks, working)) is some(met) {
+      return (met, taken)
+    }
+
+    taken.push(try take_first_step(remarks, steps, edit working))
   }
 }
 
-fn take_first_step(remarks: [Remark], steps: [Step], edit notes: Notes) -> Step? {
+fn take_first_step(remarks: [Remark], steps: [Step], edit working: Working) -> Step? {
   for step in steps {
-    if step.is_worth_trying(remarks, notes) and step.apply(remarks, edit notes) { return step }
+    if step.is_worth_trying(remarks, working) and step.apply(remarks, edit working) { return step }
   }
 
   none
@@ -343,13 +353,13 @@ fn take_first_step(remarks: [Remark], steps: [Step], edit notes: Notes) -> Step?
 
 fn without_detours(
   remarks: [Remark],
-  known: Notes,
+  working: Working,
   goal: Goal,
   take steps: List<Step>,
 ) -> List<Step> {
   for skipped in reverse 0..steps.size {
     shorter = steps[..skipped] + steps[skipped + 1..]
-    if goal.is_met(remarks, after_steps(remarks, copy known, shorter)) { steps = shorter }
+    if goal.is_met(remarks, after_steps(remarks, copy working, shorter)) { steps = shorter }
   }
 
   steps
@@ -358,49 +368,49 @@ fn without_detours(
 // Every step applies the rule of the bunks too. If that does all its work, its remark is dropped.
 fn without_idle_remarks(
   remarks: [Remark],
-  take notes: Notes,
+  take working: Working,
   take steps: List<Step>,
 ) -> List<Step> {
   for edit step in steps {
     bunk_rule = Step { passenger: step.passenger, remark: none }
-    _ = bunk_rule.apply(remarks, edit notes)
-    if not step.apply(remarks, edit notes) { step = bunk_rule }
+    _ = bunk_rule.apply(remarks, edit working)
+    if not step.apply(remarks, edit working) { step = bunk_rule }
   }
 
   steps
 }
 
-fn after_steps(remarks: [Remark], take notes: Notes, steps: [Step]) -> Notes {
-  for step in steps { _ = step.apply(remarks, edit notes) }
-  notes
+fn after_steps(remarks: [Remark], take working: Working, steps: [Step]) -> Working {
+  for step in steps { _ = step.apply(remarks, edit working) }
+  working
 }
 
 spec fn are_true(findings: [Finding], journey: [Stay]) -> Bool {
   every finding in findings { finding.is_true_of(journey) }
 }
 
-fn retrace(puzzle: Puzzle, edit notes: Notes, steps: [Step]) -> List<Finding> {
-  proved require admit(notes, puzzle.journey)
+fn retrace(puzzle: Puzzle, edit working: Working, steps: [Step]) -> List<Finding> {
+  proved require admits(working, puzzle.journey)
   claim are_true(result, puzzle.journey)
   claim every stays: List<Stay> {
-    if admit(old notes, stays) { each_follows(result, puzzle.remarks, stays) }
+    if admits(old working, stays) { each_follows(result, puzzle.remarks, stays) }
   }
 
-  // The findings leave out nothing that the notes have gained.
+  // The findings leave out nothing that the working has gained.
   claim every stays: List<Stay> {
-    if admit(old notes, stays) and are_true(result, stays) { admit(notes, stays) }
+    if admits(old working, stays) and are_true(result, stays) { admits(working, stays) }
   }
 
   var findings = List<Finding>()
   for step in steps {
     invariant every stays: List<Stay> {
-      if admit(old notes, stays) and are_true(findings, stays) { admit(notes, stays) }
+      if admits(old working, stays) and are_true(findings, stays) { admits(working, stays) }
     }
 
-    before = notes[step.passenger]
-    by_remark_alone = step.survivors(puzzle.remarks, before.stays(), copy notes)
-    _ = step.apply(puzzle.remarks, edit notes)
-    after = notes[step.passenger]
+    before = working[step.passenger]
+    by_remark_alone = step.survivors(puzzle.remarks, before.stays(), copy working)
+    _ = step.apply(puzzle.remarks, edit working)
+    after = working[step.passenger]
     needs_free_bunk = not after.includes(by_remark_alone)
     findings.push(Finding { step, before, after, needs_free_bunk })
   }

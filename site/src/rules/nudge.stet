@@ -101,7 +101,7 @@ pub fn next_nudge(puzzle: Puzzle, paper: Sheet) -> Help? {
   whole = try hint.next_hint(puzzle, paper.board)
   if whole.goal.advice is :erase(_) { return :hint(whole) }
   if wrong_strike(puzzle, paper) is some(found) { return :nudge(found) }
-  if only_stay(paper) is some(found) { return :nudge(found) }
+  if bar_from_notes(paper) is some(found) { return :nudge(found) }
 
   // If no step ruled anything out, the notes would allow only the bar that the steps lead to.
   finding = whole.findings.first_where(step => is_news(step, paper))
@@ -128,7 +128,7 @@ fn wrong_strike(puzzle: Puzzle, paper: Sheet) -> Nudge? {
   none
 }
 
-fn only_stay(paper: Sheet) -> Nudge? {
+fn bar_from_notes(paper: Sheet) -> Nudge? {
   claim every stay: Stay {
     if result is some(found) and paper.notes_on(found.passenger).allows(stay) {
       found.advice == :draw(stay)
@@ -138,7 +138,7 @@ fn only_stay(paper: Sheet) -> Nudge? {
   for passenger, bar in paper.board.bars {
     if bar is not none { continue }
     remaining = paper.notes_on(passenger)
-    stay = remaining.only_stay() else continue
+    stay = remaining.stay_if_one_allowed() else continue
     var given = List.filled(paper.board.bars.size, Premise.unnamed)
     given[passenger] = :notes(remaining)
     return Nudge { passenger, advice: :draw(stay), given }

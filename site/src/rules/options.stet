@@ -1,12 +1,12 @@
-// What is still possible for each passenger, kept as a person would pencil it in: a few bunks, a
-// few stations to board at and a few to leave at.
+// What is still possible for a passenger, as three lists: bunks, stations to board at and stations
+// to leave at. The solver keeps them for everyone, and the player's own lists take the same form.
 import ./remark { Link, Remark }
 import ./stay { Bunk, Passenger, Station, Stay, Train, clash }
 
 pub data Options { bunks: List<Bunk>, boardings: List<Station>, leavings: List<Station> }
 
-// Everyone's options, by passenger.
-pub type Notes = List<Options>
+// The solver's working is everyone's options, by passenger. It's never what the player has written.
+pub type Working = List<Options>
 
 const every_station: List<Station> = [0, 1, 2, 3, 4, 5, 6, 7]
 
@@ -26,9 +26,9 @@ pub fn Options.includes(self, other: Options) -> Bool {
     and other.leavings.all(station => @leavings.has(station))
 }
 
-// Whether the notes leave this whole journey possible.
-pub spec fn admit(notes: [Options], stays: [Stay]) -> Bool {
-  notes.size == stays.size and every i, stay in stays { notes[i].allows(stay) }
+// Whether the working leaves this whole journey possible.
+pub spec fn admits(working: [Options], stays: [Stay]) -> Bool {
+  working.size == stays.size and every i, stay in stays { working[i].allows(stay) }
 }
 
 pub fn Options.anywhere_on(train: Train) -> Options {
@@ -47,8 +47,8 @@ pub fn Options.only(stay: Stay) -> Options {
   Options { bunks: [stay.bunk], boardings: [stay.from], leavings: [stay.to] }
 }
 
-// The stay that's left, if only one is.
-pub fn Options.settled(self) -> Stay? {
+// The stay that's spelled out, once each of the three lists is down to one choice.
+pub fn Options.stay_if_one_choice_each(self) -> Stay? {
   claim if result is some(stay) {
     every other: Stay { @allows(other) == (other == stay) }
   }
@@ -74,9 +74,9 @@ pub fn Options.stays(self) -> List<Stay> {
   stays
 }
 
-// The one stay that's allowed, if there's just one. Unlike `settled`, it overlooks choices that are
-// part of no stay, such as leaving before one has boarded.
-pub fn Options.only_stay(self) -> Stay? {
+// The one stay that's allowed, if there's just one. The lists may still have choices that are part
+// of no stay, such as leaving before one has boarded.
+pub fn Options.stay_if_one_allowed(self) -> Stay? {
   claim every stay: Stay {
     (result == stay) == every other: Stay { @allows(other) == (other == stay) }
   }
@@ -143,43 +143,43 @@ fn must_link(link: Link, mine: Options, theirs: Options) -> Bool {
 }
 
 // Whether the count lies between the people who must have the link and the people who may.
-fn may_count(link: Link, people: Size, speaker: Passenger, notes: [Options]) -> Bool {
-  require speaker < notes.size
+fn may_count(link: Link, people: Size, speaker: Passenger, working: [Options]) -> Bool {
+  require speaker < working.size
   claim every stays: List<Stay> {
-    if admit(notes, stays) and link.count(stays[speaker], stays) == people { result }
+    if admits(working, stays) and link.count(stays[speaker], stays) == people { result }
   }
 
   var fewest = 0, most = 0
-  for other, theirs in notes {
-    // In any journey that the notes allow, the true count so far lies between the two bounds.
+  for other, theirs in working {
+    // In any journey that the working allows, the true count so far lies between the two bounds.
     invariant every stays: List<Stay> {
-      if admit(notes, stays) {
+      if admits(working, stays) {
         mine = stays[speaker]
         own = Int(speaker < other and link.holds(mine, mine))
         fewest <= stays[..other].count(stay => link.holds(mine, stay)) - own <= most
       }
     }
 
-    if other != speaker and may_link(link, notes[speaker], theirs) {
+    if other != speaker and may_link(link, working[speaker], theirs) {
       most += 1
-      if must_link(link, notes[speaker], theirs) { fewest += 1 }
+      if must_link(link, working[speaker], theirs) { fewest += 1 }
     }
   }
 
   fewest <= people <= most
 }
 
-// This is false only if the remark is false of every journey that the notes leave possible.
-pub fn could_be_true(remark: Remark, notes: [Options]) -> Bool {
+// This is false only if the remark is false of every journey that the working leaves possible.
+pub fn could_be_true(remark: Remark, working: [Options]) -> Bool {
   claim every stays: List<Stay> {
-    if admit(notes, stays) and remark.is_true_of(stays) { result }
+    if admits(working, stays) and remark.is_true_of(stays) { result }
   }
 
-  mine = notes.get(remark.speaker) else return false
+  mine = working.get(remark.speaker) else return false
   match remark.memory {
     :own(detail) => mine.stays().any(stay => detail.holds(stay))
-    :named(link, other) => other < notes.size and may_link(link, mine, notes[other])
-    :counted(link, people) => may_count(link, people, remark.speaker, notes)
+    :named(link, other) => other < working.size and may_link(link, mine, working[other])
+    :counted(link, people) => may_count(link, people, remark.speaker, working)
   }
 }
 

@@ -143,7 +143,7 @@ fn Sheet.noted_stay(self, passenger: Passenger) -> Stay? {
     (result == stay) == (not @board.has_bar(passenger) and @allows_only(passenger, stay))
   }
 
-  if @board.has_bar(passenger) { none } else { @notes_on(passenger).only_stay() }
+  if @board.has_bar(passenger) { none } else { @notes_on(passenger).stay_if_one_allowed() }
 }
 
 // Whether this is the one stay on the train that has no choice struck out in a passenger's notes.

@@ -123,23 +123,23 @@ fn read_along(crossing: Crossing, board: Board, offered: Hint) {
 // they fall short of the advice.
 fn retold(crossing: Crossing, bars: Board, offered: Hint) -> List<Text>? {
   remarks = crossing.puzzle.remarks
-  var notes = bars.notes(), lines = List<Text>()
+  var working = bars.working(), lines = List<Text>()
   for step in offered.findings.map(finding => finding.step) {
-    before = copy notes[step.passenger]
-    by_remark = step.survivors(remarks, before.stays(), notes)
-    _ = step.apply(remarks, edit notes)
-    after = notes[step.passenger]
+    before = copy working[step.passenger]
+    by_remark = step.survivors(remarks, before.stays(), working)
+    _ = step.apply(remarks, edit working)
+    after = working[step.passenger]
     needs_free_bunk = after.count() < by_remark.count()
     lines.push(conclusion(crossing, Finding { step, before, after, needs_free_bunk }))
   }
 
   who = offered.goal.passenger
   is_reached = match offered.goal.advice {
-    :draw(stay) => notes[who].stays() == [stay]
+    :draw(stay) => working[who].stays() == [stay]
     :erase(stay) => if offered.objection is some(last) and last.remark is not none {
-      not last.survivors(remarks, [stay], notes).allows(stay)
+      not last.survivors(remarks, [stay], working).allows(stay)
     } else {
-      not may_be_free(who, stay, notes.map(open => open.stays()))
+      not may_be_free(who, stay, working.map(open => open.stays()))
     }
   }
 
