@@ -7,13 +7,13 @@ import widgets/toasts
 import widgets/tooltips
 import ./address
 import ./game
-import ./hinting
+import ./guiding
 import ./layout { Layout }
 import ./pen
 import ./views/departures { Departures }
 import ./views/grid { Grid }
-import ./views/help { Help }
-import ./views/hint_card { HintCard }
+import ./views/guidance_card { GuidanceCard }
+import ./views/how_to_play { HowToPlay }
 import ./views/notes { Notes }
 import ./views/passengers { Passengers }
 import ./views/preview { Preview }
@@ -29,7 +29,7 @@ task follow_address {
     if ticket != game.ticket {
       pen.reset()
       layout.reset()
-      hinting.dismiss()
+      guiding.dismiss()
     }
 
     game.open(ticket)
@@ -56,7 +56,7 @@ view Page() {
 
 view Masthead() {
   var is_choosing = false
-  var is_reading_help = false
+  var is_reading_rules = false
 
   <header>
     <hgroup>
@@ -72,13 +72,13 @@ view Masthead() {
         class="icon"
         aria-label="How to play"
         data-tip="How to play"
-        on.click={@is_reading_help = true}
+        on.click={@is_reading_rules = true}
       >
         <Icon name={icons.circle_question_mark}/>
       </button>
     </nav>
   </header>
-  if @is_reading_help { <Help on.close={@is_reading_help = false}/> }
+  if @is_reading_rules { <HowToPlay on.close={@is_reading_rules = false}/> }
   if @is_choosing { <Departures on.close={@is_choosing = false}/> }
 }
 
@@ -90,7 +90,7 @@ view Workspace() {
       <Toolbar/>
     }
     view sidebar() {
-      if hinting.offered is some(offered) { <HintCard offered={offered}/> } else { <Status/> }
+      if guiding.offered is some(offered) { <GuidanceCard offered={offered}/> } else { <Status/> }
       <Notes/>
       <Passengers/>
     }

@@ -131,7 +131,7 @@ test "the largest train fits a phone, and a hint stops below the grid" {
   // The second press makes the hint much taller.
   for _ in 0..2 {
     tab.click("Hint")
-    (grid, hint) = (tab.bounding_box(css(".berth-list")), tab.bounding_box(css(".hint")))
+    (grid, hint) = (tab.bounding_box(css(".berth-list")), tab.bounding_box(css(".guidance")))
     expect grid.y + grid.height <= hint.y < 500.0
   }
 }

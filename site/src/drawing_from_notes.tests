@@ -121,13 +121,13 @@ test "a hint or a nudge closes as it would for a bar drawn by hand, and still co
   note_detective(tab)
   tab.click("Hint")
   tab.press("d")
-  expect whereabouts(tab) == [true_detective] and tab.is_focused(css(".hint"))
-  expect tab.texts(css(".hint h2")) == ["You can work out the magician."]
+  expect whereabouts(tab) == [true_detective] and tab.is_focused(css(".guidance"))
+  expect tab.texts(css(".guidance h2")) == ["You can work out the magician."]
 
   click_each(tab, ["Undo", "Nudge"])
-  expect tab.texts(css(".hint h2")) == ["Your notes leave one stay for the detective."]
+  expect tab.texts(css(".guidance h2")) == ["Your notes leave one stay for the detective."]
   tab.press("d")
-  expect whereabouts(tab) == [true_detective] and tab.count(css(".hint")) == 0
+  expect whereabouts(tab) == [true_detective] and tab.count(css(".guidance")) == 0
   expect tab.is_focused("Nudge")
 
   draw(tab, "Violinist", 1, 0, 1)

@@ -1,26 +1,26 @@
-// Where the page sends the focus. A hint's or a nudge's card borrows it, and gives it back when it
-// closes. A focus that has nowhere else to be goes to the grid.
+// Where the page sends the focus. The guidance card borrows it, and gives it back when it closes.
+// A focus that has nowhere else to be goes to the grid.
 import browser
 import ./layout
 
 var asked_from: HTMLElement? = none
 
-fn is_in_card() -> Bool { document.active_element?.closest("#hint") is not none }
+fn is_in_guidance() -> Bool { document.active_element?.closest("#guidance") is not none }
 
-pub fn lend_to_card() {
-  if not is_in_card() {
+pub fn lend_to_guidance() {
+  if not is_in_guidance() {
     @asked_from = document.active_element?.closest("a, button, input, #notes")?.as<HTMLElement>()
   }
 
-  Window.focus("hint")
-  layout.scroll_to_hint()
+  Window.focus("guidance")
+  layout.scroll_to_guidance()
 }
 
 // Call this while the card is still drawn.
 pub action give_back() {
   restart if running
 
-  if not is_in_card() { return }
+  if not is_in_guidance() { return }
 
   // The change that closes the card may also disable or remove the old place.
   await next_draw()

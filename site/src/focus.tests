@@ -18,14 +18,14 @@ test "wherever a hint was asked for, and however it closes, the focus goes back 
   set_time_limit(180s)
   closing = Closing.all[each(0..4)]
   (tab, other) = (open_tab("/"), open_tab("/"))
-  help = role(:button, "How to play")
-  for place in [cell(2, 3), "Hint", "Nurse", "Draw the nurse", "Exact meanings", help] {
+  how_to_play = role(:button, "How to play")
+  for place in [cell(2, 3), "Hint", "Nurse", "Draw the nurse", "Exact meanings", how_to_play] {
     draw(tab, "Magician", 3, 1, 3)
 
     // The second press is made in the card, which is no place to go back to.
     tab.press_in(place, "h")
     tab.press("h")
-    expect tab.is_focused(css(".hint"))
+    expect tab.is_focused(css(".guidance"))
     match closing {
       :closed => tab.press_in("Close the hint", "enter")
       :followed => tab.click("Draw that bar")
@@ -33,7 +33,7 @@ test "wherever a hint was asked for, and however it closes, the focus goes back 
       :cleared_elsewhere => other.click("Clear the grid")
     }
 
-    expect tab.count(css(".hint")) == 0 and tab.is_focused(place)
+    expect tab.count(css(".guidance")) == 0 and tab.is_focused(place)
     if closing != :cleared_elsewhere { tab.click("Clear the grid") }
   }
 }
@@ -58,7 +58,7 @@ test "the grid gets the focus if its old place has gone with the crossing" {
   tab = open_tab("/")
   for button in ["Milk Train No. 1", "Milk Train No. 2, not started", "Hint"] { tab.click(button) }
   tab.back()
-  expect tab.count(css(".hint")) == 0 and tab.is_focused(cell(0, 0))
+  expect tab.count(css(".guidance")) == 0 and tab.is_focused(cell(0, 0))
 }
 
 test "the grid gets the focus if nothing had it" {
@@ -72,7 +72,7 @@ test "a focus that's outside the card stays where it is" {
   tab = open_tab("/")
   tab.click("Hint")
   draw(tab, "Magician", 3, 1, 3)
-  expect tab.count(css(".hint")) == 0 and tab.is_focused(cell(3, 3))
+  expect tab.count(css(".guidance")) == 0 and tab.is_focused(cell(3, 3))
 }
 
 // Presses the key until the focus is on `last`, and looks at where it is after each press.
@@ -122,6 +122,6 @@ test "a hint, and every control that Tab reaches, is clear of a grid of any heig
   tab.resize(width, height)
   tab.click("Exact meanings")
   tab.press("h")
-  expect not tab.bounding_box(css(".hint")).overlaps(tab.bounding_box(css(".berth-list")))
+  expect not tab.bounding_box(css(".guidance")).overlaps(tab.bounding_box(css(".berth-list")))
   walk_up_and_down(tab, height)
 }

@@ -62,9 +62,9 @@ pub fn write(paper: Sheet) {
   save(paper)
 }
 
-pub fn note_help() {
+pub fn record_help() {
   helped = @ticket
-  @store.change(saved => saved.note_help(helped))
+  @store.change(saved => saved.record_help(helped))
 }
 
 pub fn step_back() {

@@ -38,7 +38,7 @@ test "choosing the crossing that's already open keeps its hint and its Undo" {
   tab.click("Hint")
   tab.click("Milk Train No. 1")
   tab.click("Milk Train No. 1, started")
-  expect tab.is_enabled("Undo") and tab.count(css(".hint")) == 1
+  expect tab.is_enabled("Undo") and tab.count(css(".guidance")) == 1
 }
 
 test "the game can be played when nothing can be saved" {

@@ -57,7 +57,7 @@ test "a hint about a wrong bar stays until the player changes that bar" {
   draw(tab, "Nurse", 2, 0, 1)
   expect tab.is_visible("Your bar for the violinist can’t be right.")
   draw(tab, "Violinist", 1, 0, 1)
-  expect tab.count(css(".hint")) == 0
+  expect tab.count(css(".guidance")) == 0
 }
 
 test "a hint goes when the bar that it builds on does" {
@@ -66,7 +66,7 @@ test "a hint goes when the bar that it builds on does" {
   tab.click("Hint")
   expect tab.is_visible("You can work out the violinist.")
   tab.click("Clear the grid")
-  expect tab.count(css(".hint")) == 0
+  expect tab.count(css(".guidance")) == 0
 }
 
 test "a hint outlasts a true bar that it doesn't build on, but not one that it does" {
@@ -83,16 +83,16 @@ test "a hint outlasts a true bar that it doesn't build on, but not one that it d
     tab.press_in(cell(0, 0), "enter")
   }
 
-  expect tab.count(css(".hint")) == 0
+  expect tab.count(css(".guidance")) == 0
 }
 
 test "a hint doesn't follow the player to another crossing" {
   tab = open_tab("/")
   tab.press("h")
-  expect tab.count(css(".hint")) == 1
+  expect tab.count(css(".guidance")) == 1
   tab.click("Milk Train No. 1")
   tab.click("Milk Train No. 2, not started")
-  expect tab.count(css(".hint")) == 0
+  expect tab.count(css(".guidance")) == 0
 }
 
 test "hints alone finish the largest train, on the rows that the cards name" {

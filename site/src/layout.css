@@ -19,9 +19,9 @@ main { display: grid; grid-template-columns: min(58%, max(38rem, (100vh - 28rem)
   .berth-list { position: sticky; top: 0.4rem; z-index: 2; box-shadow: 0 0 0 0.45rem var(--night) }
 }
 
-/* Where the grid can't cover a hint, this much shows above it. In a wide window that's more than
-   the masthead, so the page goes back to its very top. In a low one it's the foot of the grid. */
-.sidebar :global(.hint) { scroll-margin-top: 10rem }
+/* Where the grid can't cover the guidance card, this much shows above it. In a wide window that's
+   more than the masthead, so the page goes back to its top. In a low one it's the grid's foot. */
+.sidebar :global(.guidance) { scroll-margin-top: 10rem }
 
 /* A narrow window has one column. layout.stet tells that from the desk's display. */
 @media (max-width: 56rem) {
@@ -29,8 +29,8 @@ main { display: grid; grid-template-columns: min(58%, max(38rem, (100vh - 28rem)
   .desk { display: contents }
   .berth-list { padding: 0.5rem }
 
-  /* The berth list now sticks over the sidebar, so the focus and a hint have to stop below it. */
+  /* The berth list now sticks over the sidebar, so the focus and the card have to stop below it. */
   @media (min-height: 36rem) {
-    .sidebar :global(:is(a, button, input, .hint)) { scroll-margin-top: calc(var(--berth-list-height) + 1.5rem) }
+    .sidebar :global(:is(a, button, input, .guidance)) { scroll-margin-top: calc(var(--berth-list-height) + 1.5rem) }
   }
 }

@@ -22,7 +22,7 @@ data Place { scroll: F64, grid_top: F64 }
 var pressed_at: Place? = none
 
 pub view Layout(picture: view(), grid_and_tools: view(), sidebar: view()) {
-  // It depends on the train and the window. layout.css stops the focus and a hint below it.
+  // It depends on the train and the window. layout.css stops the focus and guidance below it.
   var berth_list_height = 0.0
 
   // Only a narrow window needs this. A page test that measures nothing runs without Chromium.
@@ -56,7 +56,7 @@ fn element(selector: Str) -> Element {
 fn box_of(selector: Str) -> page.Rect { page.rect(selector) else panic("{selector} isn't drawn") }
 
 // The card isn't drawn yet, so this leaves it to the browser, which keeps to its scroll margin.
-pub fn scroll_to_hint() { Window.scroll_to("hint") }
+pub fn scroll_to_guidance() { Window.scroll_to("guidance") }
 
 // The lists only just fit on a phone, so they stop closer to the berth list than the focus does.
 pub fn scroll_to_notes(notes: Element) {

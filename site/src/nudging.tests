@@ -200,9 +200,9 @@ test "G asks and then explains, one card shows at a time, and the focus goes bac
   place = each(cell(2, 3), "Nudge", "Keep only upper 1")
   tab.press_in(place, "g")
   tab.press("h")
-  expect tab.texts(css(".hint h2")) == ["You can work out the magician."]
+  expect tab.texts(css(".guidance h2")) == ["You can work out the magician."]
   tab.press("g")
-  expect card(tab).size == 2 and tab.is_focused(css(".hint"))
+  expect card(tab).size == 2 and tab.is_focused(css(".guidance"))
   tab.press("g")
   tab.press_in(each("Note that", "Close the nudge"), "enter")
   expect card(tab) == [] and tab.is_focused(place)
@@ -231,14 +231,14 @@ test "on the largest train a nudge, the grid and the lists are in view, and the 
     "So the astronomer was in compartment 2.",
   ]
   expect tab.is_visible("Notes on the astronomer")
-  for part in ["h1", ".hint", ".berth-list", ".notes .lists"] {
+  for part in ["h1", ".guidance", ".berth-list", ".notes .lists"] {
     box = tab.bounding_box(css(part))
     expect box.y >= 0.0 and box.y + box.height <= 800.0
   }
 
   tab.resize(360, 740)
   tab.click("Nudge")
-  (grid, shown) = (tab.bounding_box(css(".berth-list")), tab.bounding_box(css(".hint")))
+  (grid, shown) = (tab.bounding_box(css(".berth-list")), tab.bounding_box(css(".guidance")))
   expect grid.y + grid.height <= shown.y and shown.y + shown.height <= 740.0
   expect not tab.overflows_horizontally(css("html"))
     and not tab.overflows_horizontally(css(".toolbar"))

@@ -60,7 +60,7 @@ pub fn whereabouts(tab: BrowserTab) -> List<Text> {
 pub fn picked(tab: BrowserTab) -> List<Text> { tab.texts(css(".passenger.selected strong")) }
 
 // The lines on the card of a hint or a nudge, from its heading down. It's empty if none is open.
-pub fn card(tab: BrowserTab) -> List<Text> { tab.texts(css(".hint h2, .hint p")) }
+pub fn card(tab: BrowserTab) -> List<Text> { tab.texts(css(".guidance h2, .guidance p")) }
 
 pub fn click_each(tab: BrowserTab, buttons: [Str]) {
   for button in buttons { tab.click(button) }

@@ -15,10 +15,11 @@ pub type Advice = restore(Topic) | draw(Stay) | note(Finding)
 // `given` is by passenger.
 pub data Nudge { passenger: Passenger, advice: Advice, given: List<Premise> }
 
-pub type Help = hint(Hint) | nudge(Nudge)
+// What's shown to a player who asks for a hint or a nudge. For a wrong bar, either gives a hint.
+pub type Guidance = hint(Hint) | nudge(Nudge)
 
 // Whether this journey has the bar that's to be drawn, and none of the choices to be struck out.
-spec fn Help.is_true_of(self, train: Train, stays: [Stay]) -> Bool {
+spec fn Guidance.is_true_of(self, train: Train, stays: [Stay]) -> Bool {
   match self {
     :hint(whole) => whole.goal.is_true_of(stays)
     :nudge(step) => match step.advice {
@@ -34,7 +35,7 @@ spec fn spares(finding: Finding, train: Train, stay: Stay) -> Bool {
 }
 
 // Whether the advice is something that hasn't been done on this sheet yet.
-spec fn Help.is_needed(self, paper: Sheet, journey: [Stay]) -> Bool {
+spec fn Guidance.is_needed(self, paper: Sheet, journey: [Stay]) -> Bool {
   who = @passenger()
   who < journey.size and match self {
     :hint(whole) => whole.goal.advice is :erase(stay) and paper.board.bars[who] == stay
@@ -73,13 +74,13 @@ spec fn is_conceivable(stays: [Stay], given: [Premise], train: Train) -> Bool {
   }
 }
 
-pub fn next_nudge(puzzle: Puzzle, paper: Sheet) -> Help? {
+pub fn next_nudge(puzzle: Puzzle, paper: Sheet) -> Guidance? {
   require paper.board.train == puzzle.train
 
   // Until the puzzle is solved there's a nudge, whose advice is right and hasn't been taken yet.
   claim (result is none) == paper.board.shows(puzzle.journey)
-  claim if result is some(help) { help.is_true_of(puzzle.train, puzzle.journey) }
-  claim if result is some(help) { help.is_needed(paper, puzzle.journey) }
+  claim if result is some(guidance) { guidance.is_true_of(puzzle.train, puzzle.journey) }
+  claim if result is some(guidance) { guidance.is_needed(paper, puzzle.journey) }
 
   // It names only the player's own bars, and notes that aren't put away.
   claim if result is some(:nudge(step)) { are_on_sheet(step.given, paper) }
@@ -89,7 +90,7 @@ pub fn next_nudge(puzzle: Puzzle, paper: Sheet) -> Help? {
     if result is some(:nudge(step))
         and is_conceivable(stays, step.given, puzzle.train)
         and (if step.advice is :note(finding) { finding.grounds_hold(puzzle.remarks, stays) }) {
-      Help.nudge(step).is_true_of(puzzle.train, stays)
+      Guidance.nudge(step).is_true_of(puzzle.train, stays)
     }
   }
 
@@ -261,7 +262,7 @@ spec fn has_gained(after: Sheet, before: Sheet, who: Passenger, truth: Stay) -> 
     } and every strike in before.strikes { after.strikes.has(strike) })
 }
 
-pub fn Help.follow(self, edit paper: Sheet) {
+pub fn Guidance.follow(self, edit paper: Sheet) {
   // Good advice does no harm, however the sheet has changed since it was given.
   claim every stays: List<Stay> {
     if paper.board.train.is_journey(stays) and @is_true_of(paper.board.train, stays) {
@@ -294,7 +295,7 @@ fn Nudge.follow(self, edit paper: Sheet) {
 }
 
 // Whether the card can stay on show through this change to the sheet.
-pub fn Help.outlasts(self, before: Sheet, after: Sheet) -> Bool {
+pub fn Guidance.outlasts(self, before: Sheet, after: Sheet) -> Bool {
   match self {
     :hint(whole) => whole.applies_to(after.board)
     :nudge(step) => not step.is_spent(before, after) and step.keeps_premises(before, after)
@@ -328,14 +329,14 @@ fn Nudge.keeps_premises(self, before: Sheet, after: Sheet) -> Bool {
   }
 }
 
-pub fn Help.passenger(self) -> Passenger {
+pub fn Guidance.passenger(self) -> Passenger {
   match self {
     :hint(whole) => whole.goal.passenger
     :nudge(step) => step.passenger
   }
 }
 
-pub fn Help.quotes(self, remark: Size) -> Bool {
+pub fn Guidance.quotes(self, remark: Size) -> Bool {
   match self {
     :hint(whole) => whole.remarks().has(remark)
     :nudge(step) => step.advice is :note(finding) and finding.step.remark == remark

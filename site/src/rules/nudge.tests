@@ -25,7 +25,7 @@ test "a wrong bar comes before a wrong strike, that before an only stay, and tha
 
   paper.board.draw(0, lower(0, 0, 1))
   expect next_nudge(small_puzzle(), paper)
-    == hint.next_hint(small_puzzle(), paper.board).map(whole => Help.hint(whole))
+    == hint.next_hint(small_puzzle(), paper.board).map(whole => Guidance.hint(whole))
 }
 
 test "a solved puzzle has no nudge, whatever notes are put away" {

@@ -111,8 +111,8 @@ pub fn Logbook.record(edit self, played: Crossing, paper: Sheet) {
   })
 }
 
-// Help that comes after a crossing has been solved doesn't take its star away.
-pub fn Logbook.note_help(edit self, ticket: Ticket) {
+// Help is a hint, a nudge or an early film. Once a crossing is solved, it can't take the star away.
+pub fn Logbook.record_help(edit self, ticket: Ticket) {
   spec before = (old self).entry(ticket)
   claim @entry(ticket) == Entry { ..before, had_help: before.had_help or not before.was_solved }
   claim @differs_only_at(ticket, old self)

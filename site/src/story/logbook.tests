@@ -18,7 +18,7 @@ test "a star is kept through later hints and a cleared grid" {
   expect book.entry(first).progress() == :started
   book.play(small_journey())
   book.play([])
-  book.note_help(first)
+  book.record_help(first)
   expect book.entry(first).progress() == :unaided
   expect book.next_unsolved(:local, 0)?.number == 2
   expect book.next_unsolved(:mail, 0)?.number == 1
@@ -39,7 +39,7 @@ test "departures are the rows reached so far, and then any others that were play
 
 test "help before the solve costs the star" {
   var book = Logbook {}
-  book.note_help(first)
+  book.record_help(first)
   book.play(small_journey())
   expect book.entry(first).progress() == :solved
 }

@@ -79,7 +79,7 @@ fn without_strays(entry: Entry) -> Entry {
     strike.passenger < board.train.passengers and offered.has(strike.choice)
   })
 
-  // The page writes a place for every passenger, or none if it has only noted help.
+  // The page writes a place for every passenger, or none if it has only recorded help.
   Entry {
     ..entry,
     bars: if entry.bars.is_empty() { entry.bars } else { board.bars },

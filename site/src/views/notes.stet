@@ -1,7 +1,7 @@
 // The picked passenger's notes: three lists to strike things out of, and the remarks to go by.
 import ../art/people { Portrait }
 import ../game
-import ../hinting
+import ../guiding
 import ../pen
 import ../rules/choice { Choice, Topic }
 import ../rules/remark { Remark }
@@ -62,7 +62,7 @@ pub view Notes() {
     </div>
     <ul aria-label="Remarks by or about the {character.name}">
       for index, remark in game.current.puzzle.remarks if remark.mentions(pen.selected) key index {
-        <Mention remark={remark} is_quoted={hinting.offered is some(card) and card.quotes(index)}/>
+        <Mention remark={remark} is_quoted={guiding.offered is some(card) and card.quotes(index)}/>
       }
     </ul>
   </section>

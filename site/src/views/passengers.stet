@@ -2,7 +2,7 @@
 import ../art/people { Portrait }
 import ../focus
 import ../game
-import ../hinting
+import ../guiding
 import ../pen
 import ../rules/remark { Remark }
 import ../rules/stay { Passenger }
@@ -62,7 +62,7 @@ view Card(passenger: Passenger, character: Character) {
     if @summary is some(words) { <p class="noted">"Notes: {words}."</p> }
     <ul>
       for index, remark in game.current.puzzle.remarks if remark.speaker == passenger key index {
-        <Line remark={remark} is_hinted={hinting.offered is some(card) and card.quotes(index)}/>
+        <Line remark={remark} is_hinted={guiding.offered is some(card) and card.quotes(index)}/>
       }
     </ul>
   </article>

@@ -28,7 +28,7 @@ pub view SolutionButton() {
     asked_about = game.ticket
     if not game.is_solved and not await wants_spoiler() { return }
     if game.ticket != asked_about { return }
-    game.note_help()
+    game.record_help()
     @is_open = true
   }
 

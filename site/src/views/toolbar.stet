@@ -5,7 +5,7 @@ import widgets/toasts
 import ../art/people { Portrait }
 import ../focus
 import ../game
-import ../hinting
+import ../guiding
 import ../pen
 import ../rules/sheet { Sheet }
 import ../story/names
@@ -60,8 +60,8 @@ pub fn use_tool(tool: Tool) {
   pen.cancel()
   match tool {
     :hint | :nudge => {
-      if tool == :hint { hinting.ask_for_hint() } else { hinting.ask_for_nudge() }
-      focus.lend_to_card()
+      if tool == :hint { guiding.ask_for_hint() } else { guiding.ask_for_nudge() }
+      focus.lend_to_guidance()
     }
     :pencil => pen.toggle_pencil()
     :erase => game.write(@erased)

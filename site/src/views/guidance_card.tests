@@ -36,7 +36,7 @@ test "a step that needs only the rule of the bunks quotes that, and no remark" {
     tab.click(button)
   }
 
-  expect tab.texts(css(".hint ol li:last-child p"))
+  expect tab.texts(css(".guidance ol li:last-child p"))
     == [bunk_rule, "So, given who’s in the way, the beekeeper boarded at Ansk and left at Belva."]
 }
 
@@ -62,7 +62,7 @@ test "bars are named in the order of the cards, before and after the explanation
   draw(tab, "Magician", 3, 1, 3)
   for button in ["Hint", "Talk me through it"] {
     tab.click(button)
-    expect tab.texts(css(".hint h2, .given p")) == [
+    expect tab.texts(css(".guidance h2, .given p")) == [
       "You can work out the detective.",
       magicians_bar,
       "Your bar for the violinist: lower 1, Ansk to Cray.",
@@ -76,7 +76,7 @@ test "a hint that leans on no bar names none, and outlasts them" {
   draw(tab, "Violinist", 1, 0, 2)
   for button in ["Hint", "Magician", "Erase the magician"] {
     tab.click(button)
-    expect tab.texts(css(".hint p")) == ["Violinist: “I rode two legs, and felt every mile.”"]
+    expect tab.texts(css(".guidance p")) == ["Violinist: “I rode two legs, and felt every mile.”"]
     expect tab.count(css(".given")) == 0
   }
 }
@@ -105,8 +105,8 @@ fn check_first_list(tab: BrowserTab, played: Crossing, offered: Hint) {
 
   var listed = offered.remarks().map(index => citation(played, index))
   if offered.needs_free_bunk() { listed.push(bunk_rule) }
-  expect tab.texts(css(".hint h2")) == [heading]
-  expect tab.texts(css(".hint li p")) == named_bars(played, offered) + listed
+  expect tab.texts(css(".guidance h2")) == [heading]
+  expect tab.texts(css(".guidance li p")) == named_bars(played, offered) + listed
   expect tab.texts(css(".hinted .quote"))
     == offered.remarks().sorted().map(index => wording.quote(played, played.puzzle.remarks[index]))
 }
@@ -121,7 +121,7 @@ fn check_steps(tab: BrowserTab, played: Crossing, offered: Hint) {
     lines.extend([citation(played, last.remark), "Your bar doesn’t fit that."])
   }
 
-  expect tab.texts(css(".hint li p")) == lines
+  expect tab.texts(css(".guidance li p")) == lines
 }
 
 test "every hint of a whole game quotes what each of its steps relies on" {
@@ -187,12 +187,12 @@ test "every nudge of a whole game names and quotes what its step relies on" {
     tab.click("Nudge")
     if offered.advice is :note(finding) {
       tab.click("Talk me through it")
-      expect tab.texts(css(".hint li p")) == nudges_lines(played, offered, finding)
+      expect tab.texts(css(".guidance li p")) == nudges_lines(played, offered, finding)
       seen.push(finding)
     }
 
     tab.click(if offered.advice is :note(_) { "Note that" } else { "Draw that bar" })
-    Help.nudge(offered).follow(edit paper)
+    Guidance.nudge(offered).follow(edit paper)
   }
 
   expect tab.is_visible(no_star)

@@ -1,20 +1,21 @@
-// The hint or nudge that's on show. It gives a little more away each time that it's asked.
+// The guidance that's on show, which is a hint or a nudge. It gives a little more away each time
+// that it's asked.
 import ./focus
 import ./game
 import ./pen
 import ./rules/hint
-import ./rules/nudge { Help }
+import ./rules/nudge { Guidance }
 import ./rules/sheet { Sheet }
 
-pub var offered: Help? = none
+pub var offered: Guidance? = none
 pub var is_explained = false
 
 // The sheet as it was before its latest change.
 var last_seen: Sheet? = none
 
-// A card stays while the player works on it. It goes once they've done what it says, or taken away
-// something that it started from.
-task retire_card {
+// Guidance stays while the player works on it. It goes once they've done what it says, or taken
+// away something that it started from.
+task retire_guidance {
   restart on game.written
 
   if @offered is some(current)
@@ -34,9 +35,9 @@ pub fn ask_for_nudge() {
   if nudge.next_nudge(game.current.puzzle, game.written) is some(next) { offer(next) }
 }
 
-fn offer(next: Help) {
+fn offer(next: Guidance) {
   @last_seen = game.written
-  game.note_help()
+  game.record_help()
   pen.select(next.passenger())
   @is_explained = @offered == next
   @offered = next

@@ -2,15 +2,15 @@
 import icons { Icon }
 import ../art/people { Portrait }
 import ../game
-import ../hinting
+import ../guiding
 import ../rules/hint { Finding, Hint }
-import ../rules/nudge { Help, Nudge }
+import ../rules/nudge { Guidance, Nudge }
 import ../rules/stay { Passenger, Stay }
 import ../story/names
 import ../story/reasons
 import ../story/wording
 
-fn heading(offered: Help) -> Text {
+fn heading(offered: Guidance) -> Text {
   who = names.person(game.current, offered.passenger())
   match offered {
     :hint(whole) => match whole.goal.advice {
@@ -27,7 +27,7 @@ fn heading(offered: Help) -> Text {
   }
 }
 
-fn deed(offered: Help) -> Str {
+fn deed(offered: Guidance) -> Str {
   match offered {
     :hint(whole) => if whole.goal.advice is :erase(_) { "Erase that bar" } else { "Draw that bar" }
     :nudge(step) => match step.advice {
@@ -38,13 +38,13 @@ fn deed(offered: Help) -> Str {
   }
 }
 
-pub view HintCard(offered: Help) {
+pub view GuidanceCard(offered: Guidance) {
   has_reasoning = if offered is :nudge(step) { step.advice is :note(_) } else { true }
-  has_more_to_say = has_reasoning and not hinting.is_explained
+  has_more_to_say = has_reasoning and not guiding.is_explained
 
   <section
-    id="hint"
-    class="hint paper light"
+    id="guidance"
+    class="guidance paper light"
     aria-label={if offered is :hint(_) { "The attendant’s hint" } else { "The attendant’s nudge" }}
     tabindex="-1"
   >
@@ -53,7 +53,7 @@ pub view HintCard(offered: Help) {
       <button
         class="icon ghost small"
         aria-label={if offered is :hint(_) { "Close the hint" } else { "Close the nudge" }}
-        on.click={hinting.dismiss()}
+        on.click={guiding.dismiss()}
       >
         <Icon name={icons.x}/>
       </button>
@@ -64,7 +64,7 @@ pub view HintCard(offered: Help) {
     }
     <button
       class="primary"
-      on.click={if has_more_to_say { hinting.explain() } else { hinting.follow() }}
+      on.click={if has_more_to_say { guiding.explain() } else { guiding.follow() }}
     >
       if has_more_to_say { "Talk me through it" } else { {deed(offered)} }
     </button>
@@ -79,7 +79,7 @@ view WholeHint(offered: Hint) {
       }
     </ul>
   }
-  if hinting.is_explained { <Reasoning offered={offered}/> } else { <Quotes offered={offered}/> }
+  if guiding.is_explained { <Reasoning offered={offered}/> } else { <Quotes offered={offered}/> }
 }
 
 view OneStep(offered: Nudge) {
@@ -103,9 +103,9 @@ view OneStep(offered: Nudge) {
 
 view Grounds(finding: Finding) {
   <ol>
-    if finding.step.remark is not none { <li><Evidence index={finding.step.remark}/></li> }
-    if finding.needs_free_bunk { <li><Evidence index={none}/></li> }
-    if hinting.is_explained {
+    if finding.step.remark is not none { <li><Citation index={finding.step.remark}/></li> }
+    if finding.needs_free_bunk { <li><Citation index={none}/></li> }
+    if guiding.is_explained {
       <li><p class="conclusion">{reasons.conclusion(game.current, finding)}</p></li>
     }
   </ol>
@@ -124,9 +124,9 @@ view Given(passenger: Passenger, opening: Str, words: Str) {
 
 view Quotes(offered: Hint) {
   <ol>
-    for index in offered.remarks() { <li><Evidence index={index}/></li> }
+    for index in offered.remarks() { <li><Citation index={index}/></li> }
     if offered.needs_free_bunk() {
-      <li><Evidence index={none}/></li>
+      <li><Citation index={none}/></li>
     }
   </ol>
 }
@@ -135,13 +135,13 @@ view Reasoning(offered: Hint) {
   <ol>
     for position, finding in offered.findings key position {
       <li>
-        <Evidence index={finding.step.remark}/>
+        <Citation index={finding.step.remark}/>
         <p class="conclusion">{reasons.conclusion(game.current, finding)}</p>
       </li>
     }
     if offered.objection is some(last) {
       <li>
-        <Evidence index={last.remark}/>
+        <Citation index={last.remark}/>
         <p class="conclusion">"Your bar doesn’t fit that."</p>
       </li>
     }
@@ -149,7 +149,7 @@ view Reasoning(offered: Hint) {
 }
 
 // One of the puzzle's remarks, or for none, the rule of the bunks.
-view Evidence(index: Size?) {
+view Citation(index: Size?) {
   if index is some(at) {
     remark = game.current.puzzle.remarks[at]
     speaker = game.current.cast[remark.speaker]

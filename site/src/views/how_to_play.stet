@@ -1,9 +1,10 @@
+// The dialog that explains the game, and lists its keys.
 import icons { Icon }
 import widgets/dialog
 import widgets/shortcuts
 import ./toolbar
 
-pub view Help(on.close) {
+pub view HowToPlay(on.close) {
   <dialog.Dialog class="paper light" aria-label="How to play" on.close={on.close()}>
     <header>
       <h2>"How to play"</h2>
