@@ -1,34 +1,12 @@
 // A hint is a short line of reasoning, from the bars that are right to one that's missing or wrong.
 import ./board { Board }
 import ./deduction { Step, never_clash }
-import ./options { Working, Options, admits }
+import ./finding { Finding, are_true, each_follows, findings_chain, retrace }
+import ./goal { Goal, objection_holds }
+import ./options { Working, admits }
 import ./puzzle { Puzzle }
 import ./remark { Remark }
-import ./stay { Passenger, Stay, clash }
-
-pub type Advice = draw(Stay) | erase(Stay)
-
-pub data Goal { passenger: Passenger, advice: Advice }
-
-// Whether this journey has the bar that's to be drawn, or lacks the one that's to be erased.
-pub spec fn Goal.is_true_of(self, stays: [Stay]) -> Bool {
-  match @advice {
-    :draw(stay) => stays.get(@passenger) == stay
-    :erase(stay) => stays.get(@passenger) != stay
-  }
-}
-
-// What one step left open for one passenger. `needs_free_bunk` is true if the remark would have
-// left more, were it not for the people who are in the way.
-pub data Finding { step: Step, before: Options, after: Options, needs_free_bunk: Bool }
-
-pub spec fn Finding.grounds_hold(self, remarks: [Remark], stays: [Stay]) -> Bool {
-  @step.remark_holds(remarks, stays) and (never_clash(stays) or not @needs_free_bunk)
-}
-
-spec fn Finding.is_true_of(self, stays: [Stay]) -> Bool {
-  stays.get(@step.passenger) is some(stay) and @after.allows(stay)
-}
+import ./stay { Stay, clash }
 
 // `given` has those of the player's bars that the reasoning starts from. For a wrong bar,
 // `objection` is the last step, which turns that bar down.
@@ -64,13 +42,6 @@ spec fn Hint.quotes_hold(self, remarks: [Remark], stays: [Stay]) -> Bool {
   }
 }
 
-// An objection quotes either a remark or the rule of the bunks, and never both.
-spec fn objection_holds(objection: Step?, remarks: [Remark], stays: [Stay]) -> Bool {
-  if objection is some(last) {
-    last.remark_holds(remarks, stays) and (never_clash(stays) or last.remark is not none)
-  }
-}
-
 spec fn is_good_advice(goal: Goal, puzzle: Puzzle, board: Board) -> Bool {
   truth = puzzle.journey.get(goal.passenger)
   goal.passenger < board.bars.size and match goal.advice {
@@ -89,15 +60,6 @@ spec fn are_drawn_truly(given: Board, puzzle: Puzzle, board: Board) -> Bool {
 // bar are where it's drawn. People may clash, and any remark may be false.
 spec fn is_conceivable(stays: [Stay], given: Board) -> Bool {
   given.leads_to(stays) and every stay in stays { given.train.fits(stay) }
-}
-
-// Whether each finding is true here, if what it quotes and the findings before it are.
-spec fn each_follows(findings: [Finding], remarks: [Remark], stays: [Stay]) -> Bool {
-  every at, finding in findings {
-    if finding.grounds_hold(remarks, stays) and are_true(findings[..at], stays) {
-      finding.is_true_of(stays)
-    }
-  }
 }
 
 // Whether "Talk me through it" has no gap, from its first step to its advice.
@@ -233,43 +195,6 @@ fn Hint.follows_from(self, remarks: [Remark], take working: Working) -> Bool {
   @goal.is_met(remarks, working) and @goal.objection(remarks, working) == @objection
 }
 
-fn Finding.follows_from(self, remarks: [Remark], working: Working) -> Bool {
-  claim every stays: List<Stay> {
-    if result and admits(working, stays) and @grounds_hold(remarks, stays) { @is_true_of(stays) }
-  }
-
-  @after.includes(@retaken(remarks, working))
-}
-
-// What the step leaves open if it starts from this working. A finding that doesn't own up to the
-// rule of the bunks has to do without it.
-pub fn Finding.retaken(self, remarks: [Remark], working: Working) -> Options {
-  claim every stays: List<Stay> {
-    if admits(working, stays) and @grounds_hold(remarks, stays) {
-      result.allows(stays[@step.passenger])
-    }
-  }
-
-  who = @step.passenger
-  candidates = if @needs_free_bunk {
-    deduction.free_stays(who, working)
-  } else {
-    working[who].stays()
-  }
-
-  @step.survivors(remarks, candidates, working)
-}
-
-proof fn findings_chain(findings: [Finding], remarks: [Remark], stays: [Stay]) {
-  require each_follows(findings, remarks, stays)
-  require every finding in findings { finding.grounds_hold(remarks, stays) }
-  claim are_true(findings, stays)
-
-  if findings.size > 0 {
-    findings_chain(findings[..findings.size - 1], remarks, stays)
-  }
-}
-
 // Wrong bars come first, since they may be in the way of the right ones.
 fn goals(puzzle: Puzzle, board: Board) -> List<Goal> {
   require board.train == puzzle.train
@@ -296,36 +221,6 @@ fn true_bars(puzzle: Puzzle, board: Board) -> Board {
   }
 
   kept
-}
-
-fn Goal.is_met(self, remarks: [Remark], working: Working) -> Bool {
-  match @advice {
-    :draw(stay) => working[@passenger].stay_if_one_choice_each() == stay
-    :erase(_) => @objection(remarks, working) is not none
-  }
-}
-
-// The plainest step that would cross out the bar that's to be erased, if there's one yet.
-fn Goal.objection(self, remarks: [Remark], take working: Working) -> Step? {
-  claim every stays: List<Stay> {
-    if result is not none
-        and admits(old working, stays)
-        and objection_holds(result, remarks, stays) {
-      @is_true_of(stays)
-    }
-  }
-
-  :erase(stay) = @advice else return none
-  working[@passenger] = Options.only(stay)
-  bunk_rule = Step { passenger: @passenger, remark: none }
-  _ = bunk_rule.apply(remarks, edit working)
-  if not working[@passenger].allows(stay) { return bunk_rule }
-  for step in deduction.all_steps(remarks, working.size) {
-    if step.passenger != @passenger { continue }
-    if not step.survivors(remarks, [stay], copy working).allows(stay) { return step }
-  }
-
-  none
 }
 
 // Keeps taking the plainest step that makes progress, until one of the goals is met.
@@ -383,39 +278,6 @@ fn without_idle_remarks(
 fn after_steps(remarks: [Remark], take working: Working, steps: [Step]) -> Working {
   for step in steps { _ = step.apply(remarks, edit working) }
   working
-}
-
-spec fn are_true(findings: [Finding], journey: [Stay]) -> Bool {
-  every finding in findings { finding.is_true_of(journey) }
-}
-
-fn retrace(puzzle: Puzzle, edit working: Working, steps: [Step]) -> List<Finding> {
-  proved require admits(working, puzzle.journey)
-  claim are_true(result, puzzle.journey)
-  claim every stays: List<Stay> {
-    if admits(old working, stays) { each_follows(result, puzzle.remarks, stays) }
-  }
-
-  // The findings leave out nothing that the working has gained.
-  claim every stays: List<Stay> {
-    if admits(old working, stays) and are_true(result, stays) { admits(working, stays) }
-  }
-
-  var findings = List<Finding>()
-  for step in steps {
-    invariant every stays: List<Stay> {
-      if admits(old working, stays) and are_true(findings, stays) { admits(working, stays) }
-    }
-
-    before = working[step.passenger]
-    by_remark_alone = step.survivors(puzzle.remarks, before.stays(), copy working)
-    _ = step.apply(puzzle.remarks, edit working)
-    after = working[step.passenger]
-    needs_free_bunk = not after.includes(by_remark_alone)
-    findings.push(Finding { step, before, after, needs_free_bunk })
-  }
-
-  findings
 }
 
 // The player may have drawn more since the hint was given. Any bar that's now in the way of the

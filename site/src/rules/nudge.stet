@@ -1,6 +1,7 @@
 // A nudge is one step of help. Unlike a hint, it reads the player's notes, and writes in them.
 import ./choice { Choice, Topic, parts_of }
-import ./hint { Finding, Hint }
+import ./finding { Finding }
+import ./hint { Hint }
 import ./options { Options }
 import ./puzzle { Puzzle }
 import ./remark { Remark }

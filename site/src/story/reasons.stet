@@ -1,5 +1,5 @@
 // A hint's reasoning, and the player's notes, in words.
-import ../rules/hint { Finding }
+import ../rules/finding { Finding }
 import ../rules/options { Options }
 import ../rules/stay { Bunk, Station }
 import ./crossing { Crossing }

@@ -3,7 +3,8 @@ import icons { Icon }
 import ../art/people { Portrait }
 import ../game
 import ../guiding
-import ../rules/hint { Finding, Hint }
+import ../rules/finding { Finding }
+import ../rules/hint { Hint }
 import ../rules/nudge { Guidance, Nudge }
 import ../rules/stay { Passenger, Stay }
 import ../story/names
