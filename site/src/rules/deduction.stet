@@ -1,5 +1,6 @@
 // Reasoning that a person could follow. Each step takes one remark, and crosses options out for one
 // passenger. It never guesses, so whatever it settles is the only answer.
+// Puzzles are invented and graded by these steps, so a change to them changes what links mean.
 import ./options { Working, Options, admits, could_be_true }
 import ./remark { Remark }
 import ./stay { Passenger, Stay, Train, clash }

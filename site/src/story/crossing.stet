@@ -3,7 +3,7 @@
 import json { Json }
 import random { Rng }
 import ../rules/generator
-import ../rules/hint
+import ../rules/grading
 import ../rules/puzzle { Puzzle }
 import ../rules/stay { Train }
 import ./cast { Character, Sight }
@@ -60,7 +60,7 @@ pub fn Crossing.new(ticket: Ticket) -> Crossing {
 fn fair_puzzle(service: Service, edit rng: Rng) -> Puzzle {
   loop {
     puzzle = generator.invent(service.train, edit rng)
-    if hint.yields_within(puzzle, service.patience) { return puzzle }
+    if grading.yields_within(puzzle, service.patience) { return puzzle }
   }
 }
 
