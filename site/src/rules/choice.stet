@@ -37,3 +37,17 @@ pub fn Topic.choices(self, train: Train) -> List<Choice> {
     :leaving => open.leavings.map(station => Choice.leaving(station))
   }
 }
+
+// The lists that have grown shorter, in their order. A conclusion's words (story/reasons.stet) and
+// what a nudge strikes out for them (nudge.stet) have to agree, so both go by this.
+pub fn shortened_lists(before: Options, after: Options) -> List<Topic> {
+  Topic.all.filter(topic => topic.size_in(after) < topic.size_in(before))
+}
+
+fn Topic.size_in(self, open: Options) -> Size {
+  match self {
+    :bunk => open.bunks.size
+    :boarding => open.boardings.size
+    :leaving => open.leavings.size
+  }
+}

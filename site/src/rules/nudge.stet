@@ -1,5 +1,5 @@
 // A nudge is one step of help. Unlike a hint, it reads the player's notes, and writes in them.
-import ./choice { Choice, Topic, parts_of }
+import ./choice { Choice, Topic, parts_of, shortened_lists }
 import ./finding { Finding }
 import ./hint { Hint }
 import ./options { Options }
@@ -151,15 +151,10 @@ fn bar_from_notes(paper: Sheet) -> Nudge? {
 
 // What a conclusion rules out. It speaks only of the lists that its step has made shorter.
 fn ruled_out(finding: Finding, train: Train) -> List<Choice> {
-  (before, after) = (finding.before, finding.after)
-  var spoken_of = List<Choice>()
-  if after.bunks.size < before.bunks.size { spoken_of.append(Topic.bunk.choices(train)) }
-  if after.boardings.size < before.boardings.size {
-    spoken_of.append(Topic.boarding.choices(train))
-  }
-
-  if after.leavings.size < before.leavings.size { spoken_of.append(Topic.leaving.choices(train)) }
-  spoken_of.filter(choice => not choice.is_among(after))
+  spoken_of = shortened_lists(finding.before, finding.after)
+  spoken_of
+    .flat_map(topic => topic.choices(train))
+    .filter(choice => not choice.is_among(finding.after))
 }
 
 // Whether the finding rules out a stay that the notes still allow.

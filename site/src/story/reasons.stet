@@ -1,4 +1,5 @@
 // A hint's reasoning, and the player's notes, in words.
+import ../rules/choice { shortened_lists }
 import ../rules/finding { Finding }
 import ../rules/options { Options }
 import ../rules/stay { Bunk, Station }
@@ -25,15 +26,11 @@ pub fn summary(crossing: Crossing, remaining: Options) -> Text? {
 
 // Says what's left of each list that has grown shorter.
 fn narrowing(crossing: Crossing, before: Options, after: Options) -> Text {
-  var news = List<Text>()
-  if after.bunks.size < before.bunks.size { news.push(which_bunks(crossing, after.bunks)) }
-  if after.boardings.size < before.boardings.size {
-    news.push("boarded {which_stations(crossing, after.boardings)}")
-  }
-
-  if after.leavings.size < before.leavings.size {
-    news.push("left {which_stations(crossing, after.leavings)}")
-  }
+  news = shortened_lists(before, after).map(topic => match topic {
+    :bunk => which_bunks(crossing, after.bunks)
+    :boarding => "boarded {which_stations(crossing, after.boardings)}"
+    :leaving => "left {which_stations(crossing, after.leavings)}"
+  })
 
   listed(news, "and")
 }
