@@ -14,6 +14,7 @@
   --brass: #e6bf6c;
   --kept: #1f6f4a;
   --broken: #b3261e;
+  --guidance: #fdeab4;
   --font-heading: "Iowan Old Style", "Palatino Linotype", Palatino, Georgia, "Liberation Serif", serif;
 }
 

@@ -13,7 +13,7 @@ test "a hint quotes its remarks, then reasons from them, then draws" {
     "Magician: “I rode three legs, and felt every mile.”",
     "Magician: “All told, I had two different people directly overhead.”",
   ]
-  expect tab.count(css(".selected .hinted")) == 4 and tab.count(css(".hinted")) == 4
+  expect tab.count(css(".selected .quoted")) == 4 and tab.count(css(".passenger .quoted")) == 4
   expect tab.count(css(".conclusion")) == 0
 
   tab.click("Talk me through it")
@@ -103,7 +103,8 @@ test "hints alone finish the largest train, on the rows that the cards name" {
   }
 
   expect tab.is_visible(no_star)
-  expect tab.count(css(".remark.kept")) == 27 and tab.count(css(".remark")) == 27
+  expect tab.count(css(".passenger .remark.kept")) == 27
+    and tab.count(css(".passenger .remark")) == 27
   expect whereabouts(tab)[1..3]
     == ["Beekeeper: middle 2, Dunlo to Holt", "Chef: upper 3, Ansk to Dunlo"]
   expect tab.name_of(cell(4, 3)) == "middle 2, Dunlo to Ember: the beekeeper"
@@ -114,16 +115,16 @@ test "a hint's remarks are highlighted on the cards and beside the notes, whoeve
   draw(tab, "Magician", 3, 1, 3)
   tab.click("Hint")
   expect picked(tab) == ["Violinist"]
-  on_the_cards = [1, 2, 3, 4].map(at => tab.count(css(".passenger:nth-of-type({at}) .hinted")))
+  on_the_cards = [1, 2, 3, 4].map(at => tab.count(css(".passenger:nth-of-type({at}) .quoted")))
   expect on_the_cards == [2, 0, 0, 2]
-  speakers = tab.texts(css(".mention b")).map(name => name.trim())
+  speakers = tab.texts(css(".notes .remark b")).map(name => name.trim())
   expect speakers == ["Detective:", "Nurse:", "Violinist:", "Violinist:"]
-  expect tab.texts(css(".mention:not(.quoted) b")).map(name => name.trim()) == ["Nurse:"]
+  expect tab.texts(css(".notes .remark:not(.quoted) b")).map(name => name.trim()) == ["Nurse:"]
 
   tab.click("Nurse")
   expect card(tab)[0] == "You can work out the violinist."
-  expect tab.count(css(".passenger .hinted")) == 4
-  expect tab.count(css(".mention")) == 1 and tab.count(css(".mention.quoted")) == 0
+  expect tab.count(css(".passenger .quoted")) == 4
+  expect tab.count(css(".notes .remark")) == 1 and tab.count(css(".notes .remark.quoted")) == 0
 }
 
 test "a hint starts over once it's closed, and Hint explains the one that Nudge gave" {

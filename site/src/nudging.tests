@@ -62,7 +62,8 @@ fn ask_about_three_legs() -> BrowserTab {
 
 test "a nudge skips what the notes say, and goes when they say less, but a hint reads no notes" {
   tab = ask_about_three_legs()
-  expect tab.texts(css(".quoted p")) == [three_legs] and tab.count(css(".hinted")) == 1
+  expect tab.texts(css(".notes .quoted p")) == [three_legs]
+    and tab.count(css(".passenger .quoted")) == 1
   click_each(tab, ["Nurse", "Strike out upper 1", "Magician", "Strike out leaving at Cray"])
   expect card(tab).has(three_legs)
   tab.click("Strike out boarding at Ansk")

@@ -7,8 +7,8 @@ import ../art/station { Platform, Traveler }
 import ../game
 import ../rules/remark { Remark }
 import ../story/script { Frame }
-import ../story/wording
 import ./grid { SolutionGrid }
+import ./remarks { SpeakerAndQuote }
 import ./timetable { Timetable }
 
 live train = game.current.train()
@@ -121,9 +121,8 @@ view NearestStop(frame: Frame) {
 view Caption(station: Int, line: Remark?) {
   <p class="caption" aria-live="polite">
     if line is some(remark) {
-      speaker = game.current.cast[remark.speaker]
-      <Portrait character={speaker}/>
-      <span><b>"{speaker.title}: "</b>{wording.quote(game.current, remark)}</span>
+      <Portrait character={game.current.cast[remark.speaker]}/>
+      <span><SpeakerAndQuote remark={remark}/></span>
     } else {
       <em>{script.announcement(game.current, station)}</em>
     }

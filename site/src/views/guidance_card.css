@@ -1,4 +1,4 @@
-.guidance { padding: 0.7rem 0.9rem 0.9rem; outline: none; background: #fdeab4 }
+.guidance { padding: 0.7rem 0.9rem 0.9rem; outline: none; background: var(--guidance) }
 header { display: flex; align-items: center; justify-content: space-between }
 h2 { margin: 0; font: 700 1.2rem/1.2 var(--font-heading) }
 ol, ul { display: grid; gap: 0.45rem; margin: 0.4rem 0 0.8rem; padding: 0; list-style: none }

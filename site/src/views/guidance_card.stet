@@ -9,7 +9,7 @@ import ../rules/nudge { Guidance, Nudge }
 import ../rules/stay { Passenger, Stay }
 import ../story/names
 import ../story/reasons
-import ../story/wording
+import ./remarks { SpeakerAndQuote }
 
 fn heading(offered: Guidance) -> Text {
   who = names.person(game.current, offered.passenger())
@@ -153,9 +153,8 @@ view Reasoning(offered: Hint) {
 view Citation(index: Size?) {
   if index is some(at) {
     remark = game.current.puzzle.remarks[at]
-    speaker = game.current.cast[remark.speaker]
-    <Portrait character={speaker}/>
-    <p class="cited"><b>"{speaker.title}: "</b>{wording.quote(game.current, remark)}</p>
+    <Portrait character={game.current.cast[remark.speaker]}/>
+    <p class="cited"><SpeakerAndQuote remark={remark}/></p>
   } else {
     <Icon name={icons.bed}/>
     <p class="cited">"No bunk holds two people at once."</p>

@@ -6,6 +6,7 @@ import ../rules/samples { scribbled_board }
 import ../rules/nudge
 import ../rules/sheet { Sheet }
 import ../story/crossing { Crossing, Service, Ticket }
+import ../story/wording
 
 with test_tabs
 
@@ -107,7 +108,7 @@ fn check_first_list(tab: BrowserTab, played: Crossing, offered: Hint) {
   if offered.needs_free_bunk() { listed.push(bunk_rule) }
   expect tab.texts(css(".guidance h2")) == [heading]
   expect tab.texts(css(".guidance li p")) == named_bars(played, offered) + listed
-  expect tab.texts(css(".hinted .quote"))
+  expect tab.texts(css(".passenger .quoted .quote"))
     == offered.remarks().sorted().map(index => wording.quote(played, played.puzzle.remarks[index]))
 }
 

@@ -42,9 +42,3 @@ button:focus-visible { z-index: 1; outline: 3px solid var(--claret); outline-off
 .only { color: var(--faded-ink); font-style: italic }
 
 ul { display: grid; flex: 3 1 9.5rem; align-content: start; gap: 0.35rem; margin: 0; padding: 0; list-style: none }
-.mention { display: grid; grid-template-columns: 1.2rem 1fr; margin: 0 }
-.mention p { margin: 0; font: 0.88rem/1.2 var(--font-heading) }
-.mention small { grid-column: 2; font: 0.76rem/1.3 var(--font-sans) }
-.kept { color: var(--faded-ink) }
-.broken { color: var(--broken) }
-.quoted { border-radius: 3px; background: #fdeab4; box-shadow: 0 0 0 2px #fdeab4 }

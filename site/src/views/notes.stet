@@ -1,17 +1,13 @@
 // The picked passenger's notes: three lists to strike things out of, and the remarks to go by.
 import ../art/people { Portrait }
 import ../game
-import ../guiding
 import ../pen
 import ../rules/choice { Choice, Topic }
-import ../rules/remark { Remark }
 import ../rules/sheet { Sheet }
 import ../rules/stay { Bunk }
 import ../story/names
-import ../story/wording
-import ./passengers
+import ./remarks { RemarkItem }
 import ./toolbar
-import ./verdict { VerdictMark }
 
 live train = game.current.train()
 live is_put_away = game.written.board.has_bar(pen.selected)
@@ -62,20 +58,10 @@ pub view Notes() {
     </div>
     <ul aria-label="Remarks by or about the {character.name}">
       for index, remark in game.current.puzzle.remarks if remark.mentions(pen.selected) key index {
-        <Mention remark={remark} is_quoted={guiding.offered is some(card) and card.quotes(index)}/>
+        <RemarkItem remark={remark} index={index} names_speaker={true}/>
       }
     </ul>
   </section>
-}
-
-view Mention(remark: Remark, is_quoted: Bool) {
-  live verdict = game.written.board.verdict(remark)
-
-  <li class="mention {@verdict.name}" class.quoted={is_quoted}>
-    <VerdictMark verdict={@verdict}/>
-    <p><b>"{game.current.cast[remark.speaker].title}: "</b>{wording.quote(game.current, remark)}</p>
-    if passengers.shows_meanings { <small>{wording.meaning(game.current, remark)}</small> }
-  </li>
 }
 
 // They're laid out as in the carriage, with a column for each compartment.

@@ -109,7 +109,7 @@ test "a passenger's card sums up their notes, except while they're put away" {
 test "beside the notes are the remarks by or about their passenger, with ticks and crosses" {
   tab = open_tab("/")
   tab.click("Magician")
-  expect tab.texts(css(".mention p")) == [
+  expect tab.texts(css(".notes .remark p")) == [
     "Magician: “I only just caught the train at Brume.”",
     "Magician: “All told, I had two different people directly overhead.”",
     "Magician: “There was a brass 2 on my door.”",
@@ -117,10 +117,10 @@ test "beside the notes are the remarks by or about their passenger, with ticks a
     "Violinist: “I could hear the magician through the wall, level with my ear, shushing a rabbit.”",
   ]
   draw(tab, "Magician", 1, 1, 3)
-  expect [1, 2, 3].map(line => tab.name_of(css(".mention:nth-of-type({line}) .verdict")))
+  expect [1, 2, 3].map(line => tab.name_of(css(".notes .remark:nth-of-type({line}) .verdict")))
     == ["Fits your bars", "Still open", "Contradicts your bars"]
   tab.click("Exact meanings")
-  expect tab.texts(css(".mention small"))[0] == "My bar starts at Brume."
+  expect tab.texts(css(".notes .remark small"))[0] == "My bar starts at Brume."
 }
 
 test "every choice is 32 px each way and can be read and tapped, with no sideways scrolling" {

@@ -1,6 +1,5 @@
 header { display: flex; align-items: center; justify-content: space-between; gap: 1rem; margin-bottom: 0.7rem }
 h2 { margin: 0; color: var(--brass); font: 700 1.2rem/1.2 var(--font-heading) }
-label { font-size: 0.85rem }
 
 .cards { display: grid; grid-template-columns: repeat(auto-fill, minmax(14.5rem, 1fr)); gap: 0.7rem }
 
@@ -40,8 +39,3 @@ label { font-size: 0.85rem }
 small { color: var(--faded-ink); font: 0.76rem/1.3 var(--font-sans) }
 .noted { margin: 0.4rem 0 0; color: var(--claret); font-size: 0.8rem; font-weight: 600; line-height: 1.3 }
 ul { display: grid; gap: 0.3rem; margin: 0.5rem 0 0; padding: 0; list-style: none }
-.remark { display: grid; grid-template-columns: 1.2rem 1fr; margin: 0; font: 0.95rem/1.22 var(--font-heading) }
-.remark small { grid-column: 2 }
-.kept { color: var(--faded-ink) }
-.broken { color: var(--broken) }
-.hinted { border-radius: 3px; background: #fdeab4; box-shadow: 0 0 0 2px #fdeab4 }

@@ -2,25 +2,18 @@
 import ../art/people { Portrait }
 import ../focus
 import ../game
-import ../guiding
 import ../pen
-import ../rules/remark { Remark }
 import ../rules/stay { Passenger }
 import ../story/cast { Character }
 import ../story/names
 import ../story/reasons
-import ../story/wording
-import ./verdict { VerdictMark }
-
-pub var shows_meanings = false
+import ./remarks { MeaningsSwitch, RemarkItem }
 
 pub view Passengers() {
   <section aria-labelledby="remarks-title">
     <header>
       <h2 id="remarks-title">"What they remember"</h2>
-      <label>
-        <input type="checkbox" role="switch" checked={edit @shows_meanings}/>"Exact meanings"
-      </label>
+      <MeaningsSwitch/>
     </header>
     <div class="cards">
       for passenger, character in game.current.cast key passenger {
@@ -62,18 +55,8 @@ view Card(passenger: Passenger, character: Character) {
     if @summary is some(words) { <p class="noted">"Notes: {words}."</p> }
     <ul>
       for index, remark in game.current.puzzle.remarks if remark.speaker == passenger key index {
-        <Line remark={remark} is_hinted={guiding.offered is some(card) and card.quotes(index)}/>
+        <RemarkItem remark={remark} index={index}/>
       }
     </ul>
   </article>
-}
-
-view Line(remark: Remark, is_hinted: Bool) {
-  live verdict = game.written.board.verdict(remark)
-
-  <li class="remark {@verdict.name}" class.hinted={is_hinted}>
-    <VerdictMark verdict={@verdict}/>
-    <span class="quote">{wording.quote(game.current, remark)}</span>
-    if @shows_meanings { <small>{wording.meaning(game.current, remark)}</small> }
-  </li>
 }

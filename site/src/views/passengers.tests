@@ -3,6 +3,7 @@ import ../playing { draw, open_game }
 import ../rules/board { Board }
 import ../story/crossing { Crossing, Service, Ticket }
 import ../story/reader { Reading, readings, tiers_from_the_top }
+import ../story/wording
 
 with test_tabs
 
