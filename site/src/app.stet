@@ -2,12 +2,12 @@
 import icons { Icon }
 import router
 import widgets/dialog
-import widgets/shortcuts
 import widgets/toasts
 import widgets/tooltips
 import ./address
 import ./game
 import ./guiding
+import ./keys
 import ./layout { Layout }
 import ./pen
 import ./views/departures { Departures }
@@ -39,13 +39,7 @@ task follow_address {
 }
 
 view Page() {
-  var listener = shortcuts.Listener()
-
-  fn press(key: KeyEvent) {
-    if @listener.press(key, toolbar.commands) is some(tool) { toolbar.use_tool(tool) }
-  }
-
-  <div class="page dark" on.keydown={press(event)}>
+  <div class="page dark" on.keydown={keys.press(event)}>
     <Masthead/>
     <Workspace key={game.ticket.title()}/>
     <dialog.ConfirmDialog/>

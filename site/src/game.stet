@@ -62,6 +62,17 @@ pub fn write(paper: Sheet) {
   save(paper)
 }
 
+// Makes a change to the sheet, as one Undo.
+pub fn amend(change: fn(edit Sheet)) { write(amended(change)) }
+
+pub fn would_change(change: fn(edit Sheet)) -> Bool { amended(change) != @written }
+
+fn amended(change: fn(edit Sheet)) -> Sheet {
+  var paper = copy @written
+  change(edit paper)
+  paper
+}
+
 pub fn record_help() {
   helped = @ticket
   @store.change(saved => saved.record_help(helped))

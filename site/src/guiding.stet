@@ -47,9 +47,7 @@ pub fn explain() { @is_explained = true }
 
 pub fn follow() {
   current = @offered else return
-  var paper = copy game.written
-  current.follow(edit paper)
-  game.write(paper)
+  game.amend(paper => current.follow(edit paper))
 }
 
 pub fn dismiss() {

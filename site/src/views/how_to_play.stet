@@ -2,7 +2,7 @@
 import icons { Icon }
 import widgets/dialog
 import widgets/shortcuts
-import ./toolbar
+import ../keys
 
 pub view HowToPlay(on.close) {
   <dialog.Dialog class="paper light" aria-label="How to play" on.close={on.close()}>
@@ -64,6 +64,6 @@ pub view HowToPlay(on.close) {
     <p>
       "In the grid, the arrow keys move and Enter taps. In the notes, Tab moves and Enter presses."
     </p>
-    <shortcuts.Sheet commands={toolbar.commands}/>
+    <shortcuts.Sheet commands={keys.commands}/>
   </dialog.Dialog>
 }

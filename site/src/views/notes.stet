@@ -1,23 +1,15 @@
 // The picked passenger's notes: three lists to strike things out of, and the remarks to go by.
 import ../art/people { Portrait }
+import ../drawing_from_notes
 import ../game
 import ../pen
 import ../rules/choice { Choice, Topic }
-import ../rules/sheet { Sheet }
 import ../rules/stay { Bunk }
 import ../story/names
 import ./remarks { RemarkItem }
-import ./toolbar
 
 live train = game.current.train()
 live is_put_away = game.written.board.has_bar(pen.selected)
-
-// Each call is one Undo.
-fn amend(change: fn(edit Sheet)) {
-  var paper = copy game.written
-  change(edit paper)
-  game.write(paper)
-}
 
 pub view Notes() {
   character = game.current.cast[pen.selected]
@@ -45,8 +37,8 @@ pub view Notes() {
       </div>
       <button
         class="draw primary"
-        disabled={not toolbar.can_draw_from_notes}
-        on.click={toolbar.use_tool(:draw_from_notes)}
+        disabled={not drawing_from_notes.is_possible}
+        on.click={drawing_from_notes.press()}
       >
         "Draw from notes"
       </button>
@@ -92,7 +84,9 @@ view Heading(bunks: List<Bunk>, name: Str, children: view()) {
     class="heading plain"
     aria-label="Strike out {name}"
     data-tip="Strike out {name}"
-    on.click={amend(paper => paper.strike_out(pen.selected, bunks.map(bunk => Choice.bunk(bunk))))}
+    on.click={game.amend(
+      paper => paper.strike_out(pen.selected, bunks.map(bunk => Choice.bunk(bunk)))
+    )}
   >
     children()
   </button>
@@ -118,9 +112,9 @@ view Tile(offered: Choice) {
 
   fn toggle() {
     if @is_struck {
-      amend(paper => paper.restore(pen.selected, [offered]))
+      game.amend(paper => paper.restore(pen.selected, [offered]))
     } else {
-      amend(paper => paper.strike_out(pen.selected, [offered]))
+      game.amend(paper => paper.strike_out(pen.selected, [offered]))
     }
   }
 
@@ -143,7 +137,7 @@ view Tile(offered: Choice) {
     <button
       class="only plain"
       aria-label="Keep only {label}"
-      on.click={amend(paper => paper.keep_only(pen.selected, offered))}
+      on.click={game.amend(paper => paper.keep_only(pen.selected, offered))}
     >
       "only"
     </button>

@@ -1,5 +1,5 @@
 import test_tabs { css, open_tab }
-import ../playing { cell, click_each, drag, draw, picked, point, struck, whereabouts }
+import ./playing { cell, click_each, drag, draw, picked, point, struck, whereabouts }
 
 with test_tabs
 
