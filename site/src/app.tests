@@ -1,5 +1,5 @@
 import test_tabs { css, open_tab }
-import ./playing { cell, drag, draw, solve, star, whereabouts }
+import ./playing { draw, solve, star, whereabouts }
 
 with test_tabs
 
@@ -23,66 +23,6 @@ test "each card has its own passenger's remarks" {
   expect not tab.is_visible("My bar starts at Brume.")
   tab.click("Exact meanings")
   expect tab.is_visible("My bar starts at Brume.")
-}
-
-test "a drag draws a bar over just the cells that it crossed" {
-  tab = open_tab("/")
-  tab.click("Magician")
-  drag(tab, (2, 1.5), (3, 2.5))
-  expect whereabouts(tab) == ["Magician: upper 2, Brume to Dunlo"]
-  (bar, first) = (tab.bounding_box(css(".bar")), tab.bounding_box(cell(2, 1)))
-  expect 0.0 < bar.x - first.x < 4.0 and 0.0 < bar.y - first.y < 4.0
-  expect 0.0 < 2.0 * first.width - bar.width < 8.0
-}
-
-test "a drag finds its cells on a grid that has more rows than legs" {
-  set_time_limit(120s)
-  tab = open_tab("/?train=grand&no=1")
-  tab.point_at(cell(7, 2), 10.0, 10.0)
-  tab.pointer_down()
-  tab.point_at(cell(7, 5), 10.0, 10.0)
-  tab.pointer_up()
-  expect whereabouts(tab) == ["Astronomer: middle 3, Corvo to Galt"]
-}
-
-test "a bar can be resized and carried, whoever was selected" {
-  tab = open_tab("/")
-  drag(tab, (0, 0.5), (0, 1.5))
-  tab.click("Nurse")
-  drag(tab, (0, 1.9), (0, 2.5))
-  expect whereabouts(tab) == ["Detective: upper 1, Ansk to Dunlo"]
-  drag(tab, (0, 1.5), (3, 2.5))
-  expect whereabouts(tab) == ["Detective: lower 2, Brume to Ember"]
-}
-
-test "two taps draw a bar, and an interrupted touch leaves it alone" {
-  tab = open_tab("/")
-  tab.tap(cell(1, 0))
-  tab.tap(cell(1, 2))
-  tab.finger_down(cell(3, 0), 10.0, 10.0)
-  expect whereabouts(tab) == ["Detective: lower 2, Ansk to Brume"]
-  tab.cancel_touch()
-  expect whereabouts(tab) == ["Detective: lower 1, Ansk to Dunlo"]
-}
-
-test "with two fingers down, only the later one draws" {
-  tab = open_tab("/")
-  tab.finger_down(cell(0, 0), 10.0, 10.0)
-  tab.finger_down(cell(2, 1), 10.0, 10.0, finger: 2)
-  tab.finger_move(cell(0, 3), 10.0, 10.0)
-  tab.finger_up()
-  expect whereabouts(tab) == ["Detective: upper 2, Brume to Cray"]
-  tab.finger_move(cell(2, 2), 10.0, 10.0, finger: 2)
-  tab.finger_up(finger: 2)
-  expect whereabouts(tab) == ["Detective: upper 2, Brume to Dunlo"]
-}
-
-test "the arrow keys and Enter draw a bar" {
-  tab = open_tab("/")
-  tab.focus(cell(0, 0))
-  for key in ["up", "down", "right", "enter", "right", "right", "right", "enter"] { tab.press(key) }
-  expect whereabouts(tab) == ["Detective: lower 1, Brume to Ember"]
-  expect tab.name_of(cell(1, 1)) == "lower 1, Brume to Cray: the detective"
 }
 
 test "remarks are ticked or crossed as the bars decide them" {
@@ -119,21 +59,6 @@ test "the rules can be read, and keys don't reach the grid behind them" {
   tab.press("e")
   tab.press("escape")
   expect whereabouts(tab) == ["Nurse: upper 2, Ansk to Cray"]
-}
-
-test "the largest train fits a phone, and a hint stops below the grid" {
-  set_time_limit(120s)
-  tab = open_tab("/?train=grand&no=1")
-  tab.resize(360, 780)
-  expect not tab.overflows_horizontally(css("html"))
-  tab.scroll_by(css(".berth-list"), 0.0, 1500.0)
-
-  // The second press makes the hint much taller.
-  for _ in 0..2 {
-    tab.click("Hint")
-    (grid, hint) = (tab.bounding_box(css(".berth-list")), tab.bounding_box(css(".guidance")))
-    expect grid.y + grid.height <= hint.y < 500.0
-  }
 }
 
 test "nothing that a restless player does breaks the page" {

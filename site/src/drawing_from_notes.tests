@@ -1,8 +1,8 @@
 import test_tabs { BrowserTab, css, open_tab, role, wait }
 import ./playing {
-  cell, click_each, draw, no_star, picked, point, settle, settle_everyone, star, struck,
-  whereabouts,
+  cell, click_each, draw, no_star, picked, settle, settle_everyone, star, struck, whereabouts,
 }
+import ./pointing { Device, along }
 import ./story/crossing { Crossing, Ticket }
 
 with test_tabs
@@ -174,10 +174,9 @@ test "D drops a drag that's under way, as other tools do, but only if there's so
   is_settled = each(true, false)
   if is_settled { note_magician(tab) }
   tab.click("Nurse")
-  point(tab, 3, 1.5)
-  tab.pointer_down()
+  Device.mouse.go_down(tab, along(tab, 3, 1.5))
   tab.press("d")
-  tab.pointer_up()
+  Device.mouse.come_up(tab)
   expect whereabouts(tab)
     == [if is_settled { true_magician } else { "Nurse: lower 2, Brume to Cray" }]
 }

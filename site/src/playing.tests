@@ -87,16 +87,3 @@ pub fn struck(tab: BrowserTab) -> List<Text> {
     + tab.texts(css("[aria-label='Boarded at'] {pressed}")).map(name => "boarded at {name}")
     + tab.texts(css("[aria-label='Left at'] {pressed}")).map(name => "left at {name}")
 }
-
-// Points at a row of the first crossing's grid, this many legs along.
-pub fn point(tab: BrowserTab, row: Int, legs: F64) {
-  box = tab.bounding_box(css(".grid"))
-  tab.point_at(css(".grid"), box.width * legs / 4.0, box.height * (F64(row) + 0.5) / 4.0)
-}
-
-pub fn drag(tab: BrowserTab, from: (Int, F64), to: (Int, F64)) {
-  point(tab, from.0, from.1)
-  tab.pointer_down()
-  point(tab, to.0, to.1)
-  tab.pointer_up()
-}

@@ -1,5 +1,6 @@
 import test_tabs { css, open_tab }
-import ./playing { cell, click_each, drag, draw, picked, point, struck, whereabouts }
+import ./playing { cell, click_each, draw, picked, struck, whereabouts }
+import ./pointing { Device, along }
 
 with test_tabs
 
@@ -21,12 +22,11 @@ test "erasing and clearing can be undone and redone" {
 
 test "a whole drag is one step, and Escape drops one that's under way" {
   tab = open_tab("/")
-  drag(tab, (0, 0.5), (0, 3.5))
-  point(tab, 2, 0.5)
-  tab.pointer_down()
+  Device.mouse.drag(tab, (0, 0.5), (0, 3.5))
+  Device.mouse.go_down(tab, along(tab, 2, 0.5))
   tab.press("escape")
-  point(tab, 2, 2.5)
-  tab.pointer_up()
+  Device.mouse.move(tab, along(tab, 2, 2.5))
+  Device.mouse.come_up(tab)
   expect whereabouts(tab) == ["Detective: upper 1, Ansk to Ember"]
   tab.click("Undo")
   expect whereabouts(tab) == [] and tab.is_disabled("Undo")
@@ -36,9 +36,9 @@ test "the pencil marks a rectangle, and unmarks one that starts on a mark" {
   tab = open_tab("/")
   tab.click("Draw the nurse")
   tab.click("Pencil")
-  drag(tab, (2, 2.5), (1, 0.5))
+  Device.mouse.drag(tab, (2, 2.5), (1, 0.5))
   expect tab.texts(css(".mark")) == ["N", "N", "N", "N", "N", "N"]
-  drag(tab, (1, 0.5), (1, 3.5))
+  Device.mouse.drag(tab, (1, 0.5), (1, 3.5))
   expect tab.count(css(".mark")) == 3 and whereabouts(tab) == []
   expect tab.name_of(cell(2, 0)) == "upper 2, Ansk to Brume: maybe the nurse"
 }

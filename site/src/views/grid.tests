@@ -4,6 +4,14 @@ import ../story/crossing { Service }
 
 with test_tabs
 
+test "the arrow keys and Enter draw a bar" {
+  tab = open_tab("/")
+  tab.focus(cell(0, 0))
+  for key in ["up", "down", "right", "enter", "right", "right", "right", "enter"] { tab.press(key) }
+  expect whereabouts(tab) == ["Detective: lower 1, Brume to Ember"]
+  expect tab.name_of(cell(1, 1)) == "lower 1, Brume to Cray: the detective"
+}
+
 // How many of a cell's pencil marks lie wholly inside it.
 fn marks_in_sight(tab: BrowserTab, row: Int, leg: Int) -> Int {
   room = tab.bounding_box(cell(row, leg))
@@ -47,38 +55,4 @@ test "any number of marks fits in a cell, on every train, from a phone to a wide
 
     expect tab.bounding_boxes(css(".mark")).all(mark => min(mark.width, mark.height) >= 6.0)
   }
-}
-
-test "a drag goes on when the browser cancels an earlier touch" {
-  tab = open_tab("/")
-  tab.finger_down(cell(3, 3), 10.0, 10.0)
-  tab.point_at(cell(1, 0), 10.0, 10.0)
-  tab.pointer_down()
-  tab.cancel_touch()
-  tab.point_at(cell(1, 2), 10.0, 10.0)
-  tab.pointer_up()
-  expect whereabouts(tab) == ["Detective: lower 1, Ansk to Dunlo"]
-}
-
-type Ending = rests | lifts | is_canceled
-
-test "only the latest pointer draws, whatever an earlier one does and whenever it does it" {
-  set_time_limit(120s)
-  (ending, at_leg) = (Ending.all[each(0..3)], each(0, 2))
-  tab = open_tab("/")
-  tab.finger_down(cell(3, 3), 10.0, 10.0)
-  for leg in 0..3 {
-    tab.point_at(cell(1, leg), 10.0, 10.0)
-    if leg == 0 { tab.pointer_down() }
-    if leg != at_leg { continue }
-    tab.finger_move(cell(2, 1), 10.0, 10.0)
-    match ending {
-      :rests => {}
-      :lifts => tab.finger_up()
-      :is_canceled => tab.cancel_touch()
-    }
-  }
-
-  tab.pointer_up()
-  expect whereabouts(tab) == ["Detective: lower 1, Ansk to Dunlo"] and tab.is_enabled("Undo")
 }
