@@ -1,4 +1,5 @@
-import test_tabs { BrowserTab, css, open_blank_tab, open_tab, role }
+import test_tabs { BoundingBox, BrowserTab, css, open_blank_tab, open_tab, role }
+import ./measuring { berth_list_box, lies_within, window_box }
 import ./playing { cell, draw, whereabouts }
 
 with test_tabs
@@ -76,33 +77,34 @@ test "a focus that's outside the card stays where it is" {
 }
 
 // Presses the key until the focus is on `last`, and looks at where it is after each press.
-fn walk(tab: BrowserTab, key: Str, last: Str, height: Int) {
+fn walk(tab: BrowserTab, key: Str, last: Str, window: BoundingBox) {
+  // The browser scrolls by whole pixels, so less than one may be lost at the top.
+  room = BoundingBox { ..window, y: -0.99, height: window.height + 0.99 }
   for _ in 0..150 {
     tab.press(key)
-    (control, grid) = (tab.bounding_box(css(":focus")), tab.bounding_box(css(".berth-list")))
-
-    // The browser scrolls by whole pixels.
-    expect -1.0 < control.y and control.y + control.height <= F64(height)
-    expect not control.overlaps(grid) or tab.count(css(".berth-list :focus")) == 1
+    control = tab.bounding_box(css(":focus"))
+    expect lies_within(control, room)
+    expect not control.overlaps(berth_list_box(tab)) or tab.count(css(".berth-list :focus")) == 1
     if tab.is_focused(last) { return }
   }
 
   panic("the focus never reached {last}")
 }
 
-fn walk_up_and_down(tab: BrowserTab, height: Int) {
+fn walk_up_and_down(tab: BrowserTab, window: BoundingBox) {
   last_card = css(".passenger:last-child .pick")
   tab.scroll_by(css("main"), 0.0, 9000.0)
   tab.focus(last_card)
-  walk(tab, "shift+tab", role(:button, "How to play"), height)
-  walk(tab, "tab", last_card, height)
+  walk(tab, "shift+tab", role(:button, "How to play"), window)
+  walk(tab, "tab", last_card, window)
 }
 
 test "Shift+Tab and Tab stay clear of the grid, from the last card to the header and back" {
   set_time_limit(180s)
   tab = open_tab("/?train=grand&no=37")
-  tab.resize(each(800, 360), 800)
-  walk_up_and_down(tab, 800)
+  width = each(800, 360)
+  tab.resize(width, 800)
+  walk_up_and_down(tab, window_box(width, 800))
 }
 
 // The grid is tallest in a high window that's just wide enough for its larger letters. At 576 px
@@ -122,6 +124,6 @@ test "a hint, and every control that Tab reaches, is clear of a grid of any heig
   tab.resize(width, height)
   tab.click("Exact meanings")
   tab.press("h")
-  expect not tab.bounding_box(css(".guidance")).overlaps(tab.bounding_box(css(".berth-list")))
-  walk_up_and_down(tab, height)
+  expect not tab.bounding_box(css(".guidance")).overlaps(berth_list_box(tab))
+  walk_up_and_down(tab, window_box(width, height))
 }

@@ -1,6 +1,7 @@
 // That the grid stays still while it's pressed, and doesn't cover a hint. focus.tests has what Tab
 // reaches, and views/notes.tests has Show notes.
 import test_tabs { BrowserTab, css, open_tab, wait }
+import ./measuring { berth_list_box, lies_below }
 import ./playing { draw, open_game, picked, whereabouts }
 import ./pointing { Device, grid_box, middle }
 import ./rules/board { Board }
@@ -131,7 +132,7 @@ test "the largest train fits a phone, and a hint stops below the grid" {
   // The second press makes the hint much taller.
   for _ in 0..2 {
     tab.click("Hint")
-    (grid, hint) = (tab.bounding_box(css(".berth-list")), tab.bounding_box(css(".guidance")))
-    expect grid.y + grid.height <= hint.y < 500.0
+    hint = tab.bounding_box(css(".guidance"))
+    expect lies_below(hint, berth_list_box(tab)) and hint.y < 500.0
   }
 }

@@ -1,4 +1,5 @@
 import test_tabs { BrowserTab, css, open_tab }
+import ./measuring { berth_list_box, lies_below, lies_within, window_box }
 import ./playing { card, cell, click_each, draw, no_star, solve, struck, whereabouts }
 
 with test_tabs
@@ -233,14 +234,13 @@ test "on the largest train a nudge, the grid and the lists are in view, and the 
   ]
   expect tab.is_visible("Notes on the astronomer")
   for part in ["h1", ".guidance", ".berth-list", ".notes .lists"] {
-    box = tab.bounding_box(css(part))
-    expect box.y >= 0.0 and box.y + box.height <= 800.0
+    expect lies_within(tab.bounding_box(css(part)), window_box(1280, 800))
   }
 
   tab.resize(360, 740)
   tab.click("Nudge")
-  (grid, shown) = (tab.bounding_box(css(".berth-list")), tab.bounding_box(css(".guidance")))
-  expect grid.y + grid.height <= shown.y and shown.y + shown.height <= 740.0
+  shown = tab.bounding_box(css(".guidance"))
+  expect lies_below(shown, berth_list_box(tab)) and lies_within(shown, window_box(360, 740))
   expect not tab.overflows_horizontally(css("html"))
     and not tab.overflows_horizontally(css(".toolbar"))
 

@@ -1,5 +1,6 @@
 // Most of these use the largest train, since it alone has middle bunks, and its grid isn't square.
-import test_tabs { BoundingBox, BrowserTab, css, open_blank_tab, open_tab, wait }
+import test_tabs { BrowserTab, css, open_blank_tab, open_tab, wait }
+import ../measuring { lies_within, window_box }
 import ../playing { draw_stay, settle_everyone, solve }
 import ../story/crossing { Crossing, Ticket }
 import ../story/reader { Berth }
@@ -56,17 +57,10 @@ test "each bar of the solution lies over just its own cells" {
   }
 }
 
-fn lies_within(inner: BoundingBox, outer: BoundingBox) -> Bool {
-  outer.x <= inner.x
-    and inner.x + inner.width <= outer.x + outer.width
-    and outer.y <= inner.y
-    and inner.y + inner.height <= outer.y + outer.height
-}
-
 // Those of these parts that the dialog cuts off, or that another of them covers.
 fn out_of_view(tab: BrowserTab, parts: [Str], width: Int, height: Int) -> List<Text> {
   frame = tab.bounding_box(css(".cinema"))
-  expect lies_within(frame, BoundingBox { x: 0.0, y: 0.0, width: F64(width), height: F64(height) })
+  expect lies_within(frame, window_box(width, height))
   boxes = parts.map(part => tab.bounding_box(css(".cinema {part}")))
   var hidden = List<Text>()
   for index, box in boxes {

@@ -1,4 +1,5 @@
 import test_tabs { BrowserTab, css, open_tab }
+import ../measuring { lies_within }
 import ../playing { cell, whereabouts }
 import ../story/crossing { Service }
 
@@ -15,10 +16,7 @@ test "the arrow keys and Enter draw a bar" {
 // How many of a cell's pencil marks lie wholly inside it.
 fn marks_in_sight(tab: BrowserTab, row: Int, leg: Int) -> Int {
   room = tab.bounding_box(cell(row, leg))
-  tab.bounding_boxes(css("#cell-{row}-{leg} .mark")).count(mark => {
-    fits_across = room.x <= mark.x and mark.x + mark.width <= room.x + room.width
-    fits_across and room.y <= mark.y and mark.y + mark.height <= room.y + room.height
-  })
+  tab.bounding_boxes(css("#cell-{row}-{leg} .mark")).count(mark => lies_within(mark, room))
 }
 
 test "a cell shows ten pencil marks" {

@@ -1,4 +1,5 @@
 import test_tabs { BrowserTab, css, open_blank_tab, open_tab, role, wait }
+import ../measuring { is_in_the_clear, window_box }
 import ../playing { click_each, draw, solve, star, struck, whereabouts }
 
 with test_tabs
@@ -155,26 +156,21 @@ test "every choice is 32 px each way and can be read and tapped, with no sideway
   expect struck(tab).size == 23
 }
 
-// Whether all of this lies in a window of that height, and none of it under the grid.
-fn is_in_the_clear(tab: BrowserTab, target: Str, height: Int) -> Bool {
-  (box, grid) = (tab.bounding_box(target), tab.bounding_box(css(".berth-list")))
-  box.y >= 0.0
-    and box.y + box.height <= F64(height)
-    and (box.x >= grid.x + grid.width or box.y >= grid.y + grid.height)
-}
-
 test "Show notes brings the lists into view from a card far down, ready to draw from" {
   set_time_limit(180s)
   tab = open_blank_tab()
   if each(true, false) { tab.add_touch_screen() }
-  tab.resize(each(1280, 360), 800)
+  width = each(1280, 360)
+  tab.resize(width, 800)
   tab.visit("/?train=grand&no=37")
   tab.scroll_by(css(".berth-list"), 0.0, 1100.0)
   tab.click("Judge")
-  expect not is_in_the_clear(tab, css(".lists"), 800)
+  window = window_box(width, 800)
+  expect not is_in_the_clear(tab, css(".lists"), window)
   tab.click("Show notes")
   expect tab.is_visible("Notes on the judge")
-  expect is_in_the_clear(tab, css(".lists"), 800) and is_in_the_clear(tab, "Draw from notes", 800)
+  expect is_in_the_clear(tab, css(".lists"), window)
+    and is_in_the_clear(tab, "Draw from notes", window)
 
   // A choice may now be where Show notes was, and an instant tap there is dropped as a double tap.
   wait(1s)
@@ -195,8 +191,8 @@ test "Show notes is 32 px each way, and stops clear of a grid of any height" {
     expect button.x + button.width <= card.x + card.width
     tab.scroll_by(css(".berth-list"), 0.0, 5000.0)
     tab.press_in("Show notes", "enter")
-    expect is_in_the_clear(tab, css(".notes header"), height)
-    expect is_in_the_clear(tab, css(".bunks"), height)
+    expect is_in_the_clear(tab, css(".notes header"), window_box(width, height))
+    expect is_in_the_clear(tab, css(".bunks"), window_box(width, height))
     expect not tab.overflows_horizontally(css("html"))
   }
 }
