@@ -99,9 +99,22 @@ test "nor does any junk in place of any part of it" (seed: u16, at: u16, length:
 }
 
 test "bars that are cut from the middle of a list count as a loss" {
+  // The test of any junk once found this loss unreported. The seed is the one that it drew, and
+  // gives the largest train's entry the bars that are cut here.
   book = sample_book(122)
   victim = book.entries[3]
-  check_damage(book, victim, 65534 % json.encode(victim).size, 119, "")
+  text = json.encode(victim)
+
+  // This runs from inside the seventh bar to inside the tenth. Without it the two make one bar that
+  // can still be read, so only the length of the list shows the loss.
+  lost = `m":5,"to":7},{"bunk":{"compartment":0,"tier":1},"from":3,"to":5},`
+    + `{"bunk":{"compartment":1,"tier":1},"from":5,"to":7},{"`
+  expect json.decode<Entry>(text.replace(lost, "")).bars.size == 7
+  check_damage(book, victim, text.cut_text(lost).0.size, lost.size, "")
+
+  // Nor may a cut from anywhere to the entry's end go unreported.
+  for at in 0..text.size { check_damage(book, victim, at, text.size - at, "") }
+
   shorter = Entry { ..victim, bars: victim.bars[..6] + victim.bars[9..] }
   expect read_logbook(json.encode(Logbook { entries: [shorter] })).has_lost_progress
 }
