@@ -1,5 +1,6 @@
 import test_tabs { css, open_tab }
 import ./playing { draw, solve, star, whereabouts }
+import ./pointing { Device }
 
 with test_tabs
 
@@ -23,6 +24,21 @@ test "each card has its own passenger's remarks" {
   expect not tab.is_visible("My bar starts at Brume.")
   tab.click("Exact meanings")
   expect tab.is_visible("My bar starts at Brume.")
+}
+
+test "the README's example works as shown" {
+  tab = open_tab("/")
+  expect tab.address() == "/?train=local&no=1"
+  tab.click("Magician")
+  Device.mouse.drag(tab, (3, 1.5), (3, 3.5))
+  expect whereabouts(tab) == ["Magician: lower 2, Brume to Ember"]
+  expect tab.texts(css(".selected .kept .quote")) == [
+    "“I only just caught the train at Brume.”",
+    "“There was a brass 2 on my door.”",
+    "“I rode three legs, and felt every mile.”",
+  ]
+  expect tab.texts(css(".selected .open .quote"))
+    == ["“All told, I had two different people directly overhead.”"]
 }
 
 test "remarks are ticked or crossed as the bars decide them" {
